@@ -1,0 +1,45 @@
+// Planes and their poles. In a vector, x is east, y is north and z is down. Angles are in degrees.
+import vectors { Vec3, vec3 }
+
+pub type Azimuth = F64 where 0.0 <= it <= 360.0  // clockwise from north
+pub type Dip = F64 where 0.0 <= it <= 90.0       // down from the horizontal
+
+pub data Plane { dip_direction: Azimuth, dip: Dip }
+
+// The line perpendicular to a plane. It's kept as a unit vector along its lower half.
+pub type Pole { pub readonly unit: Vec3<F64> }
+  claim @unit.z >= 0.0
+
+// By the right-hand rule, a plane dips to the right of someone who faces along its strike.
+pub fn Plane.from_strike(strike: Azimuth, dip: Dip) -> Plane {
+  Plane { dip_direction: (strike + 90.0).floor_mod(360.0), dip }
+}
+
+// A pole leans away from the direction in which its plane dips.
+pub fn Plane.pole(self) -> Pole {
+  direction = @dip_direction.to_radians()
+  dip = @dip.to_radians()
+  Pole.along(vec3(-dip.sin() * direction.sin(), -dip.sin() * direction.cos(), dip.cos()))
+}
+
+// Returns the pole along a vector of any length but zero, whichever way that points.
+pub fn Pole.along(vector: Vec3<F64>) -> Pole {
+  unit = vector.normalize() else panic("a pole needs a direction")
+  if unit.z >= 0.0 { return Pole { unit } }
+  Pole { unit: vec3(-unit.x, -unit.y, -unit.z) }
+}
+
+pub fn Pole.plane(self) -> Plane {
+  Plane {
+    dip_direction: (-@unit.x).atan2(-@unit.y).to_degrees().floor_mod(360.0),
+    dip: @unit.xy().length().atan2(@unit.z).to_degrees(),
+  }
+}
+
+// The cosine of the acute angle between two poles: 1 if they're parallel, and 0 at right angles.
+pub fn Pole.alignment(self, other: Pole) -> F64 { @unit.dot(other.unit).abs() }
+
+// The acute angle between two poles, which is also the one between their planes.
+pub fn Pole.angle_to(self, other: Pole) -> F64 {
+  @unit.cross(other.unit).length().atan2(@alignment(other)).to_degrees()
+}
