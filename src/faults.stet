@@ -1,0 +1,63 @@
+// Reads a survey: a table with a header, and then a row for each fault.
+import csv
+import ./sphere { Azimuth, Dip, Plane }
+
+pub data Fault { name: Text, plane: Plane }
+
+pub table Problem     | message: Str {
+  no_direction_column | "the header needs a column named strike or dip_direction"
+  no_dip_column       | "the header needs a column named dip"
+  bad_strike          | "the strike has to be a number from 0 to 360"
+  bad_dip_direction   | "the dip direction has to be a number from 0 to 360"
+  bad_dip             | "the dip has to be a number from 0 to 90"
+  no_faults           | "there are no measurements"
+}
+
+pub data BadSurvey { line: Int, problem: Problem }
+
+pub fn parse(text: Str) -> List<Fault> {
+  claim if succeeds { result.size > 0 }
+
+  var rows = csv.named_reader(text, csv.guess_separator(text))
+  rows.rename_columns(name => name.trim().lower_ascii().replace(" ", "_").replace("-", "_"))
+  if not rows.names.has("strike") and not rows.names.has("dip_direction") {
+    fail BadSurvey { line: rows.line, problem: :no_direction_column }
+  }
+
+  if not rows.names.has("dip") { fail BadSurvey { line: rows.line, problem: :no_dip_column } }
+
+  var faults = List<Fault>()
+  while rows.next() {
+    plane = plane_in(rows) catch problem { fail BadSurvey { line: rows.line, problem } }
+    faults.push(Fault { name: name_in(rows), plane })
+  }
+
+  if faults.is_empty() { fail BadSurvey { line: rows.line, problem: :no_faults } }
+  faults
+}
+
+// A dip direction wins over a strike, since it doesn't depend on the right-hand rule.
+fn plane_in(row: csv.Reader) -> Plane {
+  dip = dip_in(row) else fail Problem.bad_dip
+  if row.names.has("dip_direction") {
+    dip_direction = azimuth_in(row, "dip_direction") else fail Problem.bad_dip_direction
+    return Plane { dip_direction, dip }
+  }
+
+  strike = azimuth_in(row, "strike") else fail Problem.bad_strike
+  Plane.from_strike(strike, dip)
+}
+
+fn dip_in(row: csv.Reader) -> Dip? { Dip.of(try degrees_in(row, "dip")) }
+
+fn azimuth_in(row: csv.Reader, column: Str) -> Azimuth? { Azimuth.of(try degrees_in(row, column)) }
+
+fn degrees_in(row: csv.Reader, column: Str) -> F64? {
+  cell = try row.get(column)
+  cell.trim().trim_suffix("°").to_float()
+}
+
+fn name_in(row: csv.Reader) -> Text {
+  if row.get("name") is some(name) and not name.is_blank() { return name.trim() }
+  "line {row.line}"
+}

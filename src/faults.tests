@@ -1,0 +1,38 @@
+import ./samples { Reading }
+
+fn fault(name: Str, dip_direction: F64, dip: F64) -> Fault {
+  Fault { name, plane: Plane { dip_direction, dip } }
+}
+
+test "either kind of direction is read, and a dip direction wins" {
+  expect parse("strike,dip\n010,60.5\n") == [fault("line 2", 100.0, 60.5)]
+  expect parse("dip,dip_direction\n90,360\n") == [fault("line 2", 360.0, 90.0)]
+  expect parse("strike,dip,dip_direction\n10,60,280\n") == [fault("line 2", 280.0, 60.0)]
+}
+
+test "a spreadsheet's export is read" {
+  text = "\u{feff}Name; Dip Direction;Dip;Notes\r\nወንጂ 1; 100°; 80;fresh, open\r\n\r\n;5;6;\r\n"
+  expect parse(text) == [fault("ወንጂ 1", 100.0, 80.0), fault("line 4", 5.0, 6.0)]
+}
+
+test "every row comes back, in order" (first: Reading, rest: List<Reading>) {
+  readings = [first] + rest
+  text = "dip_direction,dip\n" + readings.map(it => "{it.dip_direction},{it.dip}").join("\n")
+  expect parse(text).map(it => it.plane)
+    == readings.map(it => Plane { dip_direction: F64(it.dip_direction), dip: F64(it.dip) })
+}
+
+test "a bad number is refused with its line" {
+  dip = each("", "steep", "-1", "90.01", "NaN", "inf", "1e999", "60NE")
+  expect parse("strike,dip\n1,2\n3,{dip}\n") fails BadSurvey { line: 3, problem: :bad_dip }
+  expect parse("strike,dip\n361,2\n") fails BadSurvey { line: 2, problem: :bad_strike }
+  expect parse("dip_direction,dip\n-5,2\n") fails BadSurvey { line: 2, problem: :bad_dip_direction }
+}
+
+test "a table of the wrong shape is refused" {
+  expect parse("") fails BadSurvey { line: 1, problem: :no_direction_column }
+  expect parse("10,60\n20,70\n") fails BadSurvey { line: 1, problem: :no_direction_column }
+  expect parse("strike,plunge\n10,60\n") fails BadSurvey { line: 1, problem: :no_dip_column }
+  expect parse("strike,dip\n") fails BadSurvey { problem: :no_faults, .. }
+  expect parse("strike,dip\n10,60\n20\n") fails csv.ParseError { line: 3, .. }
+}
