@@ -1,0 +1,57 @@
+// The average direction of some poles.
+import vectors { Vec3 }
+import ./sphere { Pole }
+
+pub const max_spread = 25.0  // in degrees
+
+// `spread` is the root mean square of the poles' angles to the line that fits them best.
+pub type Average { pub readonly spread: F64, pub readonly pole: Pole? }
+  // Poles have an average direction exactly when they aren't too diffuse.
+  claim (@pole is not none) == (@spread <= max_spread)
+
+pub fn Average.of(poles: [Pole]) -> Average {
+  require poles.size > 0
+
+  // The spread that's judged is the one around the direction that's given.
+  claim if result.pole is some(pole) { spread_around(pole, poles) <= max_spread }
+
+  best = best_fit(poles)
+  spread = spread_around(best, poles)
+  Average { spread, pole: if spread <= max_spread { best } else { none } }
+}
+
+fn spread_around(center: Pole, poles: [Pole]) -> F64 {
+  var total = 0.0
+  for pole in poles { total += pole.angle_to(center).powi(2) }
+  (total / F64(poles.size)).sqrt()
+}
+
+// A symmetric 3 by 3 matrix, by its rows.
+data Tensor { x: Vec3<F64>, y: Vec3<F64>, z: Vec3<F64> }
+
+// Returns the main eigenvector of the orientation tensor. Adding up the vectors themselves would
+// let poles on opposite rims cancel, but the tensor is the same for a vector and its opposite.
+fn best_fit(poles: [Pole]) -> Pole {
+  var tensor = Tensor { x: Vec3.zero(), y: Vec3.zero(), z: Vec3.zero() }
+  for pole in poles {
+    tensor.x += pole.unit.scale(pole.unit.x)
+    tensor.y += pole.unit.scale(pole.unit.y)
+    tensor.z += pole.unit.scale(pole.unit.z)
+  }
+
+  // In a high power of the tensor, every row lies along the main eigenvector. Unlike iterating on
+  // one vector, this has no first guess that could be at right angles to the answer.
+  for _ in 0..40 { tensor = tensor.squared() }
+  rows = [tensor.x, tensor.y, tensor.z]
+  Pole.along(rows.max_by(row => row.length()) else panic("there are three rows"))
+}
+
+// The result is divided by the square of the trace, so that it can't overflow or vanish.
+fn Tensor.squared(self) -> Tensor {
+  scale = 1.0 / (@x.x + @y.y + @z.z).powi(2)
+  Tensor { x: @times(@x).scale(scale), y: @times(@y).scale(scale), z: @times(@z).scale(scale) }
+}
+
+fn Tensor.times(self, vector: Vec3<F64>) -> Vec3<F64> {
+  Vec3 { x: @x.dot(vector), y: @y.dot(vector), z: @z.dot(vector) }
+}

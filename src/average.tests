@@ -1,0 +1,48 @@
+import ./samples { Reading, pole }
+
+fn is_centered_on(poles: [Pole], expected: Pole) -> Bool {
+  Average.of(poles).pole is some(average) and average.angle_to(expected) < 1e-6
+}
+
+test "a lone fault is its own average" (reading: Reading) {
+  expect is_centered_on([reading.pole()], reading.pole())
+}
+
+test "the average of two dips is halfway, and so is the spread" {
+  poles = [pole(120, 50), pole(120, 70)]
+  expect is_centered_on(poles, pole(120, 60))
+  expect Average.of(poles).spread.is_near(10.0, 1e-9)
+}
+
+test "steep faults on opposite rims have a vertical average" {
+  direction = each(0, 45, 90, 133)
+  expect is_centered_on([pole(direction, 84), pole(direction + 180, 84)], pole(direction, 90))
+}
+
+test "directions on both sides of north average to north" {
+  expect is_centered_on([pole(350, 90), pole(10, 90)], pole(0, 90))
+}
+
+test "the limit on spread is 25 degrees" {
+  expect is_centered_on([pole(0, 24), pole(180, 24)], pole(0, 0))
+  expect Average.of([pole(0, 26), pole(180, 26)]).pole is none
+}
+
+test "a ring of faults has no average, however steep" {
+  dip = each(30, 55, 70, 90)
+  expect Average.of(List.filled_by(36, step => pole(step * 10, dip))).pole is none
+}
+
+fn misfit(center: Pole, poles: [Pole]) -> F64 {
+  var total = 0.0
+  for pole in poles { total += pole.unit.cross(center.unit).length_squared() }
+  total
+}
+
+test "no direction fits better than the best fit" (first: Reading, rest: List<Reading>) {
+  poles = ([first] + rest).map(reading => reading.pole())
+  least = misfit(best_fit(poles), poles)
+  for direction in 0..360 by 10 {
+    for dip in 0..=90 by 10 { expect least <= misfit(pole(direction, dip), poles) + 1e-9 }
+  }
+}
