@@ -11,3 +11,14 @@ pub fn Reading.pole(self) -> Pole { pole(@dip_direction, @dip) }
 pub fn pole(dip_direction: Int, dip: Int) -> Pole {
   Plane { dip_direction: F64(dip_direction.floor_mod(360)), dip: F64(dip) }.pole()
 }
+
+// A spiral that gives each pole an equal share of the hemisphere.
+pub fn evenly_spread(count: Size) -> List<Pole> {
+  List.filled_by(count, step => {
+    down = (F64(step) + 0.5) / F64(count)
+    Plane {
+      dip_direction: (F64(step) * 137.507764).floor_mod(360.0),
+      dip: down.acos().to_degrees(),
+    }.pole()
+  })
+}
