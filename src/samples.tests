@@ -1,4 +1,6 @@
 // Made-up faults, for the other tests.
+import random
+import vectors { vec3 }
 import ./sphere { Plane, Pole }
 
 // Generated floats are mostly extreme, so tests draw whole degrees, as a field compass reads.
@@ -21,4 +23,23 @@ pub fn evenly_spread(count: Size) -> List<Pole> {
       dip: down.acos().to_degrees(),
     }.pole()
   })
+}
+
+// Poles that stray from the center by `deviation` degrees along each axis, as a standard deviation.
+pub fn cluster(edit rng: random.Rng, center: Pole, deviation: F64, count: Size) -> List<Pole> {
+  List.filled_by(count, _ => {
+    Pole.along(
+      center.unit + vec3(rng.normal(), rng.normal(), rng.normal()).scale(deviation.to_radians())
+    )
+  })
+}
+
+// Poles that are equally likely to have any direction.
+pub fn noise(edit rng: random.Rng, count: Size) -> List<Pole> {
+  List.filled_by(count, _ => Pole.along(vec3(rng.normal(), rng.normal(), rng.normal())))
+}
+
+// Steep faults with any strike, as around a caldera.
+pub fn ring(edit rng: random.Rng, count: Size) -> List<Pole> {
+  List.filled_by(count, _ => pole(rng.below(360), rng.between(72, 90)))
 }
