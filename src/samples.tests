@@ -1,6 +1,7 @@
 // Made-up faults, for the other tests.
 import random
 import vectors { vec3 }
+import ./faults { Fault }
 import ./sphere { Plane, Pole }
 
 // Generated floats are mostly extreme, so tests draw whole degrees, as a field compass reads.
@@ -42,4 +43,9 @@ pub fn noise(edit rng: random.Rng, count: Size) -> List<Pole> {
 // Steep faults with any strike, as around a caldera.
 pub fn ring(edit rng: random.Rng, count: Size) -> List<Pole> {
   List.filled_by(count, _ => pole(rng.below(360), rng.between(72, 90)))
+}
+
+// The faults are named f0, f1 and so on.
+pub fn faults_of(poles: [Pole]) -> List<Fault> {
+  List.filled_by(poles.size, at => Fault { name: "f{at}", plane: poles[at].plane() })
 }

@@ -1,0 +1,47 @@
+// All that's worked out from a survey. The plot and the report only show it.
+import ./density { Density, Radius }
+import ./families { Family, Grouping, MinSize, times_listed }
+import ./faults { Fault }
+import ./peaks
+
+// The angle between two families' average planes. A family is known by its position.
+pub data Angle { first: Int, second: Int, degrees: F64 }
+
+pub data Analysis { faults: List<Fault>, density: Density, grouping: Grouping, angles: List<Angle> }
+
+pub fn analyze(faults: [Fault], radius: Radius, min_size: MinSize) -> Analysis {
+  require faults.size > 0
+
+  // Every fault is in one family or is scattered.
+  claim identical(result.faults[..], faults)
+  claim every fault in 0..faults.size { times_listed(result.grouping, fault) == 1 }
+
+  // No angle is given to a diffuse family.
+  claim every angle in result.angles { joins_averages(angle, result.grouping.families) }
+
+  poles = faults.map(fault => fault.plane.pole())
+  density = Density(poles, radius)
+  grouping = families.group(poles, peaks.assign(poles, density), min_size)
+  Analysis { faults, density, grouping, angles: angles_between(grouping.families) }
+}
+
+spec fn joins_averages(angle: Angle, all: [Family]) -> Bool {
+  0 <= angle.first < angle.second < all.size
+    and all[angle.first].average.pole is not none
+    and all[angle.second].average.pole is not none
+}
+
+fn angles_between(all: [Family]) -> List<Angle> {
+  claim every angle in result { joins_averages(angle, all) }
+
+  var angles = List<Angle>()
+  for first in 0..all.size {
+    from = all[first].average.pole else continue
+    for second in first + 1..all.size {
+      to = all[second].average.pole else continue
+      angles.push(Angle { first, second, degrees: from.angle_to(to) })
+    }
+  }
+
+  angles
+}

@@ -1,0 +1,76 @@
+import random
+import vectors { vec3 }
+import ./samples { cluster, faults_of, noise, pole, ring }
+import ./sphere { Pole }
+
+fn analysis_of(poles: [Pole]) -> Analysis { analyze(faults_of(poles), 20.0, 5) }
+
+// Steep faults that dip both ways, a pair of border faults' families, and some strays.
+fn rift(seed: Int) -> List<Pole> {
+  var rng = random.new(seed)
+  steep = cluster(edit rng, pole(10, 89), 6.0, 80)
+  east = cluster(edit rng, pole(130, 60), 6.0, 55)
+  west = cluster(edit rng, pole(310, 45), 6.0, 30)
+  steep + east + west + noise(edit rng, 10)
+}
+
+fn has_average_near(family: Family, expected: Pole) -> Bool {
+  family.average.pole is some(average) and average.angle_to(expected) < 4.0
+}
+
+test "planted families are found, with their planes and the angles between them" {
+  analysis = analysis_of(rift(each(0..5)))
+  [steep, east, west] = analysis.grouping.families else panic("three were planted")
+  expect has_average_near(steep, pole(10, 89))
+  expect has_average_near(east, pole(130, 60))
+  expect has_average_near(west, pole(310, 45))
+
+  expect analysis.angles.map(angle => (angle.first, angle.second)) == [(0, 1), (0, 2), (1, 2)]
+  for at, planted in [64.9, 68.5, 75.0] { expect analysis.angles[at].degrees.is_near(planted, 4.0) }
+}
+
+test "turning the whole survey on its side moves hardly any fault to another family" {
+  poles = rift(1)
+  turned = poles.map(
+    it => Pole.along(
+      vec3(it.unit.z, 0.6 * it.unit.x - 0.8 * it.unit.y, 0.8 * it.unit.x + 0.6 * it.unit.y)
+    )
+  )
+  before = analysis_of(poles).grouping.families
+  after = analysis_of(turned).grouping.families
+  expect after.size == before.size
+  for at, family in before {
+    kept = family.members.count(member => after[at].members.has(member))
+    expect kept >= max(family.members.size, after[at].members.size) - 1
+  }
+}
+
+test "shuffling the rows changes no family" {
+  var rng = random.new(each(0..3))
+  faults = faults_of(rift(2))
+  var shuffled = copy faults
+  rng.shuffle(edit shuffled)
+  expect names_by_family(shuffled) == names_by_family(faults)
+}
+
+fn names_by_family(faults: [Fault]) -> List<List<Text>> {
+  analyze(faults, 20.0, 5).grouping.families
+    .map(family => family.members.map(member => faults[member].name).sorted())
+}
+
+test "vertical faults are one family, whichever side they were read from" {
+  grouping = analysis_of(List.filled(3, pole(90, 90)) + List.filled(3, pole(270, 90))).grouping
+  expect grouping.families.map(family => family.members) == [[0, 1, 2, 3, 4, 5]]
+  expect has_average_near(grouping.families[0], pole(90, 90))
+}
+
+test "a ring is a family with no average plane and no angles" {
+  var rng = random.new(1)
+  analysis = analysis_of(ring(edit rng, 120) + cluster(edit rng, pole(0, 10), 4.0, 20))
+  expect analysis.grouping.families.map(family => family.average.pole is none) == [true, false]
+  expect analysis.angles.is_empty()
+}
+
+test "a lone fault is scattered" {
+  expect analysis_of([pole(10, 60)]).grouping == Grouping { families: [], scattered: [0] }
+}
