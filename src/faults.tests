@@ -36,3 +36,12 @@ test "a table of the wrong shape is refused" {
   expect parse("strike,dip\n") fails BadSurvey { problem: :no_faults, .. }
   expect parse("strike,dip\n10,60\n20\n") fails csv.ParseError { line: 3, .. }
 }
+
+// Changes one byte of a valid table, or cuts the table off there.
+test "a damaged table is read or refused, without a panic" (position: u16, new_byte: u8?) {
+  var input = copy "name,strike,dip\n\"a,b\",10.5,60°\nc,360,90\n".bytes
+  at = Int(position) % input.size
+  if new_byte is some(byte) { input[at] = byte } else { input.truncate(at) }
+  faults = parse(input.utf8_lossy()) catch _ { return }
+  expect 1 <= faults.size <= 3
+}

@@ -1,0 +1,39 @@
+// The analysis as plain text, with a line for every fault.
+import printf
+import ./analysis { Analysis }
+import ./faults { Fault }
+import ./wording { degrees, family_name, orientation, summary }
+
+pub fn write(analysis: Analysis) -> Text {
+  grouping = analysis.grouping
+  var report = "{summary(analysis.faults.size, grouping)}\n"
+
+  for position, family in grouping.families {
+    plane = match family.average.pole {
+      some(pole) => "average {orientation(pole.plane())}"
+      none => "too diffuse for an average plane"
+    }
+
+    size = family.members.size.with_noun("fault")
+    report.add(
+      "\n{family_name(position)}: {size}, spread {degrees(family.average.spread)}, {plane}\n"
+    )
+    for member in family.members { report.add(fault_line(analysis.faults[member])) }
+  }
+
+  if not grouping.scattered.is_empty() { report.add("\nScattered\n") }
+  for stray in grouping.scattered { report.add(fault_line(analysis.faults[stray])) }
+
+  if not analysis.angles.is_empty() { report.add("\nAngles between average planes\n") }
+  for angle in analysis.angles {
+    report.add(
+      "  {family_name(angle.first)} and {family_name(angle.second)}: {degrees(angle.degrees)}\n"
+    )
+  }
+
+  report
+}
+
+fn fault_line(fault: Fault) -> Text {
+  "  {printf.replace_control_chars(fault.name)}: {orientation(fault.plane)}\n"
+}

@@ -1,0 +1,39 @@
+// The words and numbers that the plot and the report share.
+import ./families { Grouping }
+import ./sphere { Plane }
+
+const compass_points: List<Text> = [
+  "N", "NNE", "NE", "ENE", "E", "ESE", "SE", "SSE", "S", "SSW", "SW", "WSW", "W", "WNW", "NW",
+  "NNW",
+]
+
+pub fn family_name(position: Int) -> Text { "F{position + 1}" }
+
+pub fn degrees(angle: F64) -> Text { "{whole(angle)}°" }
+
+pub fn summary(fault_count: Int, grouping: Grouping) -> Text {
+  families = grouping.families.size.with_noun("family", "families")
+  "{fault_count.with_noun("fault")}: {families}, {grouping.scattered.size.with_commas()} scattered"
+}
+
+// Gives the strike by the right-hand rule, and the side that the plane dips to.
+pub fn orientation(plane: Plane) -> Text {
+  dip = whole(plane.dip)
+  strike = (whole(plane.dip_direction) - 90).floor_mod(360)
+  if dip == 0 { return "horizontal" }
+  if dip == 90 { return "strike {(strike % 180).zero_pad(3)}°, vertical" }
+
+  side = compass_points[whole(plane.dip_direction / 22.5) % compass_points.size]
+  "strike {strike.zero_pad(3)}°, dip {dip}° {side}"
+}
+
+fn whole(angle: F64) -> Int {
+  angle.round().to_int(0, 360) else panic("an angle is from 0 to 360")
+}
+
+expect orientation(Plane { dip_direction: 102.4, dip: 59.6 }) == "strike 012°, dip 60° ESE"
+expect orientation(Plane { dip_direction: 89.7, dip: 5.0 }) == "strike 000°, dip 5° E"
+expect orientation(Plane { dip_direction: 360.0, dip: 45.0 }) == "strike 270°, dip 45° N"
+expect orientation(Plane { dip_direction: 100.0, dip: 89.8 }) == "strike 010°, vertical"
+expect orientation(Plane { dip_direction: 280.0, dip: 90.0 }) == "strike 010°, vertical"
+expect orientation(Plane { dip_direction: 77.0, dip: 0.2 }) == "horizontal"
