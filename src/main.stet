@@ -6,19 +6,24 @@ import ./analysis
 import ./density { Radius }
 import ./families { MinSize }
 import ./faults { BadSurvey, Fault }
+import ./plot
 import ./report
 
-// Finds the families in a survey of faults. FILE, or standard input, is a CSV table with the
-// columns strike (right-hand rule) or dip_direction, dip, and optionally name.
+// Plots a survey of faults on a stereonet, and finds its families. FILE, or standard input, is a
+// CSV table with the columns strike (right-hand rule) or dip_direction, dip, and optionally name.
 data Options {
   file: cli.File?,
-  out: cli.File?,         // save to this file instead of printing
-  radius: Radius = 20.0,  // the radius of the counting circle
-  min_size: MinSize = 5,  // the fewest faults that make a family
+  out: cli.File?,                    // save to this file instead of printing
+  format: Format = :svg,             // the plot, or a report that lists every fault
+  title: Text = "Fault directions",  // the plot's heading
+  radius: Radius = 20.0,             // the radius of the counting circle
+  min_size: MinSize = 5,             // the fewest faults that make a family
 }
 
+type Format = svg | text
+
 Options is cli.Cli {
-  file as "FILE", out as "-o --out FILE", radius as "--radius DEGREES"
+  file as "FILE", format as "--format", out as "-o --out FILE", radius as "--radius DEGREES"
 }
 
 // Each case holds the message for the user.
@@ -46,11 +51,12 @@ fn write_output(output: Str, out: Path?, survey: Path?) {
 fn run(options: Options) {
   survey = read_survey(options.file?.path())
   findings = analysis.analyze(survey, options.radius, options.min_size)
-  write_output(
-    report.write(findings),
-    options.out?.path(),
-    options.file?.path(),
-  ) catch io.Error(e) {
+  output = match options.format {
+    :svg => plot.draw(findings, options.title)
+    :text => report.write(findings)
+  }
+
+  write_output(output, options.out?.path(), options.file?.path()) catch io.Error(e) {
     fail Failure.write_failed("{e}")
   }
 }

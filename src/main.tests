@@ -45,29 +45,40 @@ fn refusal(exit_code: u8, message: Str) -> CommandResult {
 
 test "the report is printed or saved, from a file or standard input" with scenarios {
   with_tool(() => {
-    expect run_command("--min-size 3", input: survey) == CommandResult { stdout: expected_report }
-    expect run_command("in.csv --min-size 3 -o out") == CommandResult {}
+    expect run_command("--format text --min-size 3", input: survey)
+      == CommandResult { stdout: expected_report }
+    expect run_command("in.csv --format text --min-size 3 -o out") == CommandResult {}
     expect read_file("out") == expected_report
+  })
+}
+
+test "the plot is the default, and takes a title" with scenarios {
+  with_tool(() => {
+    expect run_command("in.csv -o out.svg --title 'Wonji & Afar'") == CommandResult {}
+    expect read_file("out.svg") is some(svg)
+      and svg.starts_with("<svg ")
+      and svg.contains(">Wonji &amp; Afar</text>")
   })
 }
 
 test "a family has five faults unless that's changed" with scenarios {
   with_tool(() => {
-    expect run_command("in.csv").stdout.starts_with("8 faults: 0 families, 8 scattered\n")
+    expect run_command("in.csv --format text").stdout
+      .starts_with("8 faults: 0 families, 8 scattered\n")
   })
 }
 
 test "a diffuse family is reported without a plane" with scenarios {
   ring = "strike,dip\n" + List.filled_by(90, step => "{step * 2},90").join("\n")
   with_tool(() => {
-    report = run_command("", input: ring).stdout
+    report = run_command("--format text", input: ring).stdout
     expect report.contains("F1: 90 faults, spread 52°, too diffuse for an average plane\n")
   })
 }
 
 test "a name can't add lines to the report" with scenarios {
   with_tool(() => {
-    report = run_command("", input: "name,strike,dip\n\"a\nb\",0,0").stdout
+    report = run_command("--format text", input: "name,strike,dip\n\"a\nb\",0,0").stdout
     expect report == "1 fault: 0 families, 1 scattered\n\nScattered\n  a\u{fffd}b: horizontal\n"
   })
 }

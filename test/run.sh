@@ -3,7 +3,7 @@
 set -e
 
 printf 'strike,dip\n10,88\n190,88\n12,90\n8,90\n10,90\n' > steep.csv
-"$PROGRAM" steep.csv --out report.txt
+"$PROGRAM" steep.csv --format text --out report.txt
 grep -qF 'F1: 5 faults, spread 2°, average strike 010°, vertical' report.txt
 
 code=0
