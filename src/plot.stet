@@ -5,13 +5,17 @@ import ./analysis { Analysis }
 import ./canvas {
   center, faint_ink, family_color, ink, on_page, paper, path_data, pixels, radius, text_at,
 }
+import ./contours { Samples }
 import ./net
+import ./shading
 import ./wording { family_name, orientation, summary }
 
 const width = 1260
 const min_height = 930
 
 pub fn draw(analysis: Analysis, title: Str) -> Text {
+  samples = Samples.of(analysis.density)
+  levels = shading.levels_up_to(samples.highest())
   height = min_height
   counts = summary(analysis.faults.size, analysis.grouping)
   subtitle = "{counts}. Poles on a lower-hemisphere, equal-area net."
@@ -22,6 +26,8 @@ pub fn draw(analysis: Analysis, title: Str) -> Text {
     <rect width="{width}" height="{height}" fill="{paper}"/>
     {text_at(vec2(40.0, 52.0), :title, title)}
     {text_at(vec2(40.0, 78.0), :body, subtitle, faint_ink)}
+    {shading.draw(samples, levels)}
+    {shading.key(vec2(890.0, 140.0), levels)}
     {grid()}
     {compass()}
     {poles(analysis)}
