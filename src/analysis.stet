@@ -3,6 +3,7 @@ import ./density { Density, Radius }
 import ./families { Family, Grouping, MinSize, times_listed }
 import ./faults { Fault }
 import ./peaks
+import ./sphere { Pole }
 
 // The angle between two families' average planes. A family is known by its position.
 pub data Angle { first: Int, second: Int, degrees: F64 }
@@ -44,4 +45,14 @@ fn angles_between(all: [Family]) -> List<Angle> {
   }
 
   angles
+}
+
+// The families that have an average plane, each by its position and with that plane's pole.
+pub fn Analysis.averages(self) -> List<(Int, Pole)> {
+  var found = List<(Int, Pole)>()
+  for position, family in @grouping.families {
+    if family.average.pole is some(pole) { found.push((position, pole)) }
+  }
+
+  found
 }

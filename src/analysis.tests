@@ -1,7 +1,6 @@
 import random
 import vectors { vec3 }
 import ./samples { cluster, faults_of, noise, pole, ring }
-import ./sphere { Pole }
 
 fn analysis_of(poles: [Pole]) -> Analysis { analyze(faults_of(poles), 20.0, 5) }
 

@@ -40,6 +40,7 @@ pub table Style    | size: Int | weight: Str | anchor: Str {
   body             | 14        | "normal"    | "start"
   note             | 12        | "normal"    | "start"
   centered_heading | 15        | "bold"      | "middle"
+  tag              | 12        | "bold"      | "middle"
   centered_note    | 12        | "normal"    | "middle"
 }
 

@@ -5,6 +5,9 @@ import ./sphere { Plane, Pole }
 
 pub data Curve { points: List<Vec2<F64>> }
 
+// The straight distance between the curve's ends.
+pub fn Curve.span(self) -> F64 { (@points[@points.size - 1] - @points[0]).length() }
+
 pub fn place(pole: Pole) -> Vec2<F64> { project(pole.unit) }
 
 fn project(unit: Vec3<F64>) -> Vec2<F64> { unit.xy().scale(1.0 / (1.0 + unit.z).sqrt()) }
@@ -25,12 +28,18 @@ fn curve(at: fn(F64) -> Vec3<F64>) -> Curve {
 }
 
 // The curve from rim to rim along which a plane cuts the hemisphere.
-pub fn great_circle(plane: Plane) -> Curve {
+fn great_circle(plane: Plane) -> Curve {
   direction = plane.dip_direction.to_radians()
   dip = plane.dip.to_radians()
   strike = vec3(-direction.cos(), direction.sin(), 0.0)
   down_dip = vec3(direction.sin() * dip.cos(), direction.cos() * dip.cos(), dip.sin())
   curve(share => strike.scale((share * pi).cos()) + down_dip.scale((share * pi).sin()))
+}
+
+// A plane as it's drawn. One that's horizontal, to the nearest degree, runs all around the rim.
+pub fn outline(plane: Plane) -> List<Curve> {
+  if plane.dip >= 0.5 { return [great_circle(plane)] }
+  [0.0, 180.0].map(dip_direction => great_circle(Plane { dip_direction, dip: 0.0 }))
 }
 
 // The directions that are some degrees away from north.

@@ -33,6 +33,13 @@ test "a great circle lies in its plane, from rim to rim" (reading: Reading) {
   expect (points[0] + points[points.size - 1]).length() < 1e-9
 }
 
+test "a horizontal plane is the whole rim" {
+  points = outline(Plane { dip_direction: 33.0, dip: 0.1 }).flat_map(half => half.points)
+  for bearing in 0..360 by 30 {
+    expect points.any(point => (point - place(pole(bearing, 90))).length() < 1e-9)
+  }
+}
+
 test "the grid crosses the axes every 10 degrees" {
   middles = grid().map(line => line.points[line.points.size / 2])
   expect middles.size == 34

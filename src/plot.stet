@@ -7,6 +7,7 @@ import ./canvas {
 }
 import ./contours { Samples }
 import ./net
+import ./overlay
 import ./shading
 import ./wording { family_name, orientation, summary }
 
@@ -16,6 +17,7 @@ const min_height = 930
 pub fn draw(analysis: Analysis, title: Str) -> Text {
   samples = Samples.of(analysis.density)
   levels = shading.levels_up_to(samples.highest())
+  planes = overlay.draw(analysis)
   height = min_height
   counts = summary(analysis.faults.size, analysis.grouping)
   subtitle = "{counts}. Poles on a lower-hemisphere, equal-area net."
@@ -30,7 +32,9 @@ pub fn draw(analysis: Analysis, title: Str) -> Text {
     {shading.key(vec2(890.0, 140.0), levels)}
     {grid()}
     {compass()}
+    {planes.lines}
     {poles(analysis)}
+    {planes.marks}
     </svg>
 
     """
