@@ -41,6 +41,7 @@ pub table Style    | size: Int | weight: Str | anchor: Str {
   note             | 12        | "normal"    | "start"
   centered_heading | 15        | "bold"      | "middle"
   tag              | 12        | "bold"      | "middle"
+  centered_body    | 14        | "normal"    | "middle"
   centered_note    | 12        | "normal"    | "middle"
 }
 

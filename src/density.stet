@@ -10,6 +10,7 @@ pub type Radius = F64 where 5.0 <= it <= 45.0
 
 pub type Density {
   poles: List<Pole>,
+  pub readonly radius: Radius,
   area: F64,  // the share of the hemisphere that the counting circle covers
 }
 
@@ -18,7 +19,7 @@ pub fn Density.new(poles: [Pole], radius: Radius) -> Density {
 
   // A sum of floats depends on its order. Sorting keeps the order of the rows from deciding a tie.
   sorted = poles.sorted_by(pole => (pole.unit.x, pole.unit.y, pole.unit.z))
-  Density { poles: sorted, area: 1.0 - radius.to_radians().cos() }
+  Density { poles: sorted, radius, area: 1.0 - radius.to_radians().cos() }
 }
 
 pub fn Density.count_at(self, point: Pole) -> F64 {

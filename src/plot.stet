@@ -6,19 +6,21 @@ import ./canvas {
   center, faint_ink, family_color, ink, on_page, paper, path_data, pixels, radius, text_at,
 }
 import ./contours { Samples }
+import ./legend
 import ./net
 import ./overlay
 import ./shading
 import ./wording { family_name, orientation, summary }
 
 const width = 1260
-const min_height = 930
+const min_height = 930.0
 
 pub fn draw(analysis: Analysis, title: Str) -> Text {
   samples = Samples.of(analysis.density)
   levels = shading.levels_up_to(samples.highest())
   planes = overlay.draw(analysis)
-  height = min_height
+  side = legend.draw(analysis, levels)
+  height = max(min_height, side.bottom + 40.0)
   counts = summary(analysis.faults.size, analysis.grouping)
   subtitle = "{counts}. Poles on a lower-hemisphere, equal-area net."
   page: Html = """
@@ -29,12 +31,12 @@ pub fn draw(analysis: Analysis, title: Str) -> Text {
     {text_at(vec2(40.0, 52.0), :title, title)}
     {text_at(vec2(40.0, 78.0), :body, subtitle, faint_ink)}
     {shading.draw(samples, levels)}
-    {shading.key(vec2(890.0, 140.0), levels)}
     {grid()}
     {compass()}
     {planes.lines}
     {poles(analysis)}
     {planes.marks}
+    {side.marks}
     </svg>
 
     """

@@ -1,0 +1,45 @@
+import random
+import ./analysis { analyze }
+import ./samples { evenly_spread, faults_of, pole, ring }
+import ./sphere { Pole }
+
+// The words in the legend, in the order that they're written, with a bar after each label.
+fn words_for(poles: [Pole], radius: F64 = 20.0) -> Text {
+  legend = draw(analyze(faults_of(poles), radius, 5), [1.0])
+  var words = ""
+  for piece in legend.marks.text().split_text("</text>") {
+    if piece.cut_last('>').1 is some(label) { words.add("{label}|") }
+  }
+
+  words
+}
+
+test "the legend gives each family, each angle and the scattered faults" {
+  families =
+    List.filled(9, pole(90, 90)) + List.filled(8, pole(90, 40)) + List.filled(7, pole(0, 90))
+  words = words_for(families + [pole(225, 50), pole(300, 30)])
+  expect words.contains("|strike 000°, dip 40° E|F2|8 faults, spread 0°|")
+  expect words.contains("|Angles between average planes|F1|F2|F2|50°|F3|90°|90°|")
+  expect words.contains("|Scattered|f24, f25|")
+}
+
+test "a diffuse family is said to be, and is left out of the angles" {
+  var rng = random.new(1)
+  words =
+    words_for(ring(edit rng, 120) + List.filled(20, pole(0, 20)) + List.filled(15, pole(180, 20)))
+  expect words.contains("|too diffuse for an average plane|F1|")
+  expect words.contains("|Angles between average planes|F2|F3|40°|Density")
+}
+
+test "scattered faults that don't fit are counted" {
+  words = words_for(evenly_spread(200))
+  expect words.contains("|None stands out.|")
+  expect words.contains(", f81|and 118 more, listed in the text report|")
+}
+
+test "a long table of angles refers to the report" {
+  words = words_for(List.filled_by(60, at => pole(at / 5 * 30, 50)), 5.0)
+  expect words.contains("|F12|") and words.contains("|The rest are in the text report.|")
+}
+
+expect names_that_fit(["a".repeat(80), "b"]) == 1
