@@ -31,6 +31,15 @@ pub fn draw(analysis: Analysis) -> Overlay {
   }
 
   for (family, pole) in averages { overlay.add_plane(edit layout, family, pole) }
+
+  // A pole's tag would seem to name any plane that it landed on, so it avoids them as it does dots.
+  for (_, pole) in averages {
+    for curve in net.outline(pole.plane()) {
+      layout.dots.extend(curve.points.map(point => on_page(point)))
+    }
+  }
+
+  for (family, pole) in averages { overlay.add_pole(edit layout, family, pole) }
   overlay
 }
 
@@ -50,10 +59,14 @@ fn Overlay.add_plane(edit self, edit layout: Layout, family: Int, pole: Pole) {
     "<path class='plane' d='{path_data(outline)}' fill='none' stroke='{color}' stroke-width='2.4'/>\n"
   )
 
+  @marks.add(tag(layout.place(spots_along(outline[0])), family_name(family), color, "white"))
+}
+
+fn Overlay.add_pole(edit self, edit layout: Layout, family: Int, pole: Pole) {
+  color = family_color(family)
   spot = on_page(net.place(pole))
   @marks.add(diamond(spot, color))
-  @marks.add(tag(layout.place(spots_around(spot)), family_name(family), color, "white"))
-  @marks.add(tag(layout.place(spots_along(outline[0])), family_name(family), color, "white"))
+  @marks.add(tag(layout.place(spots_around(spot)), family_name(family), "white", color))
 }
 
 // From the middle of the curve outward.
@@ -66,7 +79,7 @@ fn spots_along(curve: Curve) -> List<Vec2<F64>> {
 // Nearest first, and all inside the rim, so that they keep clear of the compass.
 fn spots_around(spot: Vec2<F64>) -> List<Vec2<F64>> {
   var spots = List<Vec2<F64>>()
-  for distance in [40.0, 56.0, 72.0] {
+  for distance in [40.0, 56.0, 72.0, 88.0] {
     for step in 0..16 {
       turn = tau * F64(step) / 16.0
       spots.push(spot + vec2(turn.cos(), turn.sin()).scale(distance))
