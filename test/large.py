@@ -1,0 +1,47 @@
+#!/usr/bin/env python3
+"""Runs a large survey through the built program, and reads its plot with a real XML parser."""
+import collections, os, random, re, subprocess, sys
+import xml.etree.ElementTree as xml
+
+COUNT = int(sys.argv[1]) if len(sys.argv) > 1 else 100_000
+SVG = "{http://www.w3.org/2000/svg}"
+
+
+def reading(row):
+    """Half are near vertical and dip both ways, a third dip southeast, and the rest are strays."""
+    if row % 6 < 3:
+        return random.gauss(15, 6) + random.choice([0, 180]), 90 - abs(random.gauss(0, 6))
+    if row % 6 < 5:
+        return random.gauss(60, 8), min(90, random.gauss(45, 6))
+    return random.uniform(0, 360), 90 - random.triangular(0, 90, 0)
+
+
+def run(*options):
+    command = [os.environ["PROGRAM"], "large.csv", *options]
+    return subprocess.run(command, check=True, capture_output=True, encoding="utf-8").stdout
+
+
+random.seed(1)
+names = [f"<{row}&>" for row in range(COUNT)]
+with open("large.csv", "w") as survey:
+    survey.write("name,strike,dip\n")
+    for row, name in enumerate(names):
+        strike, dip = reading(row)
+        survey.write(f"{name},{strike % 360:.1f},{dip:.1f}\n")
+
+report = run("--format", "text")
+planes = re.findall(r"^F\d+: .*average (.*)", report, re.M)
+assert planes == ["strike 015°, vertical", "strike 060°, dip 45° SSE"], planes
+assert "F1 and F2: 60°" in report
+
+listed = []
+for line in report.splitlines():
+    if re.match(r"F\d+:|Scattered", line):
+        group = line.split(":")[0].replace("Scattered", "scattered")
+    elif line.startswith("  <"):
+        listed.append((line.split(":")[0].strip(), group))
+assert sorted(name for name, _ in listed) == sorted(names), "each fault is listed once"
+
+titles = xml.fromstring(run()).iterfind(f".//{SVG}circle/{SVG}title")
+drawn = [re.fullmatch(r"(.*): .* \((.*)\)", title.text).groups() for title in titles]
+assert collections.Counter(drawn) == collections.Counter(listed), "the plot agrees with the report"
