@@ -1,5 +1,5 @@
 // Finds room on the page for labels.
-import vectors { Vec2 }
+import vectors { Vec2, vec2 }
 
 // The distances, in pixels, beyond which more room doesn't help.
 const room_from_labels = 32.0
@@ -19,11 +19,12 @@ pub fn Layout.place(edit self, spots: [Vec2<F64>]) -> Vec2<F64> {
 }
 
 fn room(spot: Vec2<F64>, others: [Vec2<F64>], enough: F64) -> F64 {
-  var nearest = enough
+  var nearest_squared = enough * enough
   for other in others {
     // Labels are wider than they're tall.
-    nearest = min(nearest, ((other.x - spot.x) / 2.0).hypot(other.y - spot.y))
+    gap = vec2((other.x - spot.x) / 2.0, other.y - spot.y)
+    nearest_squared = min(nearest_squared, gap.length_squared())
   }
 
-  nearest
+  nearest_squared.sqrt()
 }
