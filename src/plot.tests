@@ -1,7 +1,7 @@
 import random
 import ./analysis { analyze }
 import ./faults { Fault }
-import ./samples { cluster, faults_of, noise, pole }
+import ./samples { Reading, cluster, faults_of, noise, pole }
 import ./sphere { Plane, Pole }
 
 fn plot_of(poles: [Pole]) -> Text { draw(analyze(faults_of(poles), 20.0, 5), "Test") }
@@ -28,4 +28,15 @@ test "a name can't add markup" {
   fault = Fault { name: "</title><script>\u{1}", plane: Plane { dip_direction: 0.0, dip: 0.0 } }
   svg = draw(analyze([fault], 20.0, 5), "<script>")
   expect not svg.contains("<script") and not svg.contains("\u{1}")
+}
+
+// Repeated readings make the sharpest peaks, and often lie exactly on the rim or at the center.
+test "any survey can be drawn" (first: Reading, rest: List<Reading>, is_fine: Bool) {
+  set_time_limit(120s)
+  poles = ([first] + rest).flat_map(reading => List.filled(3, reading.pole()))
+  analysis = analyze(faults_of(poles), if is_fine { 5.0 } else { 45.0 }, 1)
+  svg = draw(analysis, "Test")
+  expect svg.count("</title></circle>") == poles.size
+  expect svg.count("class='plane'") == analysis.averages().size
+  expect not svg.contains("NaN")
 }
