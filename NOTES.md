@@ -17,3 +17,21 @@
 5. Density is measured on the sphere, so a cluster is as dense at the rim as at the center.
 6. The order of my rows doesn't change the families.
 7. A row that can't be read stops the run and is named. It's never skipped or guessed at.
+
+## Other rules
+- Column names ignore case, and `dip direction` and `dip-direction` mean `dip_direction`. With both
+  a strike and a dip direction, the dip direction is used. Other columns are ignored.
+- Cells may be separated by commas, semicolons, tabs or bars. A number has a decimal point, never
+  a comma, and may end in `°`. A survey with no rows is refused.
+- A fault with no name is called by its line in the file. Names don't have to be unique.
+- Angles are shown in whole degrees, and strikes by the right-hand rule. A dip that rounds to 90°
+  is "vertical", with a strike below 180°, and one that rounds to 0° is "horizontal".
+- Families are numbered from the largest. Their colors repeat after eight.
+- A peak has to stand 3.5 standard errors above the median density, and 2.5 above any ridge to a
+  higher peak. Both must also be under three quarters of its height. So one or two faults alone
+  are never a family, whatever `--min-size` says.
+- A family ends where the density of the other poles falls to a tenth of its peak, or to within
+  1.5 standard errors of the median. Where two families touch, the valley divides them.
+- The net has arcs between the four largest families with average planes. The legend has the
+  angles between eight, and eight lines of scattered faults, and says when the report has more.
+- `--out` replaces its file all at once, and refuses to replace the FILE that was read.
