@@ -28,8 +28,8 @@
   is "vertical", with a strike below 180°, and one that rounds to 0° is "horizontal".
 - Families are numbered from the largest. Their colors repeat after eight.
 - A peak has to stand 3.5 standard errors above the median density, and 2.5 above any ridge to a
-  higher peak. Both must also be under three quarters of its height. So one or two faults alone
-  are never a family, whatever `--min-size` says.
+  higher peak. Both must also be under three quarters of its height. So a fault by itself makes
+  no family, whatever `--min-size` says.
 - A family ends where the density of the other poles falls to a tenth of its peak, or to within
   1.5 standard errors of the median. Where two families touch, the valley divides them.
 - The net has arcs between the four largest families with average planes. The legend has the

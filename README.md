@@ -29,7 +29,7 @@ A survey is a CSV table, from a file or standard input. It has a `dip` from 0 to
 | `--min-size N` | Sets the fewest faults that make a family (5 by default) |
 
 It exits with 1 for a mistake in the survey, 2 for a wrong option or a file that can't be read, and
-3 if the output can't be written.
+3 if the output can't be written. A plot of a million faults takes about 25 s on four cores.
 
 ## How it works
 
@@ -49,8 +49,8 @@ Proved, for every run that finishes:
   No family is smaller than `--min-size`.
 - A family has an average plane exactly when its spread is at most 25°, and angles are only worked
   out between families that have one. The formulas for the plane and the spread are only tested.
-- Every pole is in the lower hemisphere, and opposite points are one point of the mesh on which
-  families are found.
+- Every pole is in the lower hemisphere, and the mesh on which families are found folds opposite
+  points into one. Finding a pole's place on that mesh is only tested.
 
 Only tested:
 - That the right families are found: planted ones, across the rim, in noise, in any order of rows

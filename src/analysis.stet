@@ -16,6 +16,7 @@ pub fn analyze(faults: [Fault], radius: Radius, min_size: MinSize) -> Analysis {
   // Every fault is in one family or is scattered.
   claim identical(result.faults[..], faults)
   claim every fault in 0..faults.size { times_listed(result.grouping, fault) == 1 }
+  claim every family in result.grouping.families { family.members.size >= min_size }
 
   // No angle is given to a diffuse family.
   claim every angle in result.angles { joins_averages(angle, result.grouping.families) }
