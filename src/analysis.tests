@@ -1,6 +1,8 @@
 import random
 import vectors { vec3 }
-import ./samples { cluster, faults_of, noise, pole, ring }
+import ./average { Average }
+import ./samples { Survey, cluster, faults_of, named, noise, pole, ring }
+import ./sphere { Plane }
 
 fn analysis_of(poles: [Pole]) -> Analysis { analyze(faults_of(poles), 20.0, 5) }
 
@@ -72,4 +74,44 @@ test "a ring is a family with no average plane and no angles" {
 
 test "a lone fault is scattered" {
   expect analysis_of([pole(10, 60)]).grouping == Grouping { families: [], scattered: [0] }
+}
+
+// An analysis with its faults known by name, and not by row. No number is rounded.
+data Findings { families: List<(List<Text>, Average)>, scattered: List<Text>, angles: List<Angle> }
+
+fn findings(faults: [Fault], radius: Int, min_size: MinSize) -> Findings {
+  analysis = analyze(faults, F64(radius), min_size)
+  Findings {
+    families: analysis.grouping.families.map(it => (sorted_names(it.members, faults), it.average)),
+    scattered: sorted_names(analysis.grouping.scattered, faults),
+    angles: analysis.angles,
+  }
+}
+
+fn sorted_names(members: [Int], faults: [Fault]) -> List<Text> {
+  members.map(member => faults[member].name).sorted()
+}
+
+fn copies(count: Size, dip_direction: F64, dip: F64) -> List<Plane> {
+  List.filled(count, Plane { dip_direction, dip })
+}
+
+test "the order of the rows changes nothing, with any options" (survey: Survey) {
+  set_time_limit(120s)
+  faults = survey.faults()
+  var rng = random.new(survey.seed), shuffled = copy faults
+  rng.shuffle(edit shuffled)
+  expect findings(shuffled, survey.radius, survey.min_size)
+    == findings(faults, survey.radius, survey.min_size)
+}
+
+test "the order of the rows doesn't tip a spread of 25°, or an average that's halfway" {
+  faults = named(
+    each(
+      copies(5, 287.2, 90.0) + copies(5, 337.2, 90.0),
+      copies(3, 75.0, 25.0) + copies(3, 76.0, 25.0),
+    )
+  )
+  expect findings(faults, 45, 5).families.size == 1
+  expect findings(faults.reversed(), 45, 5) == findings(faults, 45, 5)
 }

@@ -1,23 +1,36 @@
 // The average direction of some poles.
 import vectors { Vec3 }
-import ./sphere { Pole }
+import ./sphere { Pole, in_fixed_order, order_is_fixed }
 
 pub const max_spread = 25.0  // in degrees
 
 // `spread` is the root mean square of the poles' angles to the line that fits them best.
 pub type Average { pub readonly spread: F64, pub readonly pole: Pole? }
   // Poles have an average direction exactly when they aren't too diffuse.
-  claim (@pole is not none) == (@spread <= max_spread)
+  claim (@pole is not none) == (@spread <= 25.0)
 
 pub fn Average.of(poles: [Pole]) -> Average {
   require poles.size > 0
 
   // The spread that's judged is the one around the direction that's given.
-  claim if result.pole is some(pole) { spread_around(pole, poles) <= max_spread }
+  claim if result.pole is some(pole) {
+    identical(result.spread, spread_around(pole, in_fixed_order(poles)))
+  }
 
-  best = best_fit(poles)
-  spread = spread_around(best, poles)
+  sorted = in_fixed_order(poles)
+  best = best_fit(sorted)
+  spread = spread_around(best, sorted)
   Average { spread, pole: if spread <= max_spread { best } else { none } }
+}
+
+pub proof fn average_ignores_order(poles: [Pole], shuffled: [Pole]) {
+  require poles.size > 0, is_permutation(poles, shuffled)
+
+  claim if Average.of(poles) returns before and Average.of(shuffled) returns after {
+    identical(before, after)
+  }
+
+  order_is_fixed(poles, shuffled)
 }
 
 fn spread_around(center: Pole, poles: [Pole]) -> F64 {

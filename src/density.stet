@@ -2,7 +2,7 @@
 //
 // The *count* at a point adds up the poles in a circle around it. A pole at the center counts as 1,
 // and its weight fades to 0 at the edge (Vollmer's inverse-area-squared smoothing, 1995).
-import ./sphere { Pole }
+import ./sphere { Pole, in_fixed_order, order_is_fixed }
 
 // The counting circle's radius, in degrees. A smaller one would fall between the nodes of the mesh
 // on which families are found, and a larger one would blur planes at right angles together.
@@ -17,9 +17,15 @@ pub type Density {
 pub fn Density.new(poles: [Pole], radius: Radius) -> Density {
   require poles.size > 0
 
-  // A sum of floats depends on its order. Sorting keeps the order of the rows from deciding a tie.
-  sorted = poles.sorted_by(pole => (pole.unit.x, pole.unit.y, pole.unit.z))
-  Density { poles: sorted, radius, area: 1.0 - radius.to_radians().cos() }
+  Density { poles: in_fixed_order(poles), radius, area: 1.0 - radius.to_radians().cos() }
+}
+
+pub proof fn density_ignores_order(poles: [Pole], shuffled: [Pole], radius: Radius) {
+  require poles.size > 0, is_permutation(poles, shuffled)
+
+  claim identical(Density(poles, radius), Density(shuffled, radius))
+
+  order_is_fixed(poles, shuffled)
 }
 
 pub fn Density.count_at(self, point: Pole) -> F64 {

@@ -46,6 +46,49 @@ pub fn ring(edit rng: random.Rng, count: Size) -> List<Pole> {
 }
 
 // The faults are named f0, f1 and so on.
-pub fn faults_of(poles: [Pole]) -> List<Fault> {
-  List.filled_by(poles.size, at => Fault { name: "f{at}", plane: poles[at].plane() })
+pub fn named(planes: [Plane]) -> List<Fault> {
+  List.filled_by(planes.size, at => Fault { name: "f{at}", plane: planes[at] })
+}
+
+pub fn faults_of(poles: [Pole]) -> List<Fault> { named(poles.map(it => it.plane())) }
+
+// Faults with one dip, in evenly spaced directions. Their symmetry makes ties, which random
+// clusters never do.
+pub data Fan { first: Reading, is_vertical: Bool, step: FanStep, counts: FanCounts }
+pub type FanStep = Int where 1 <= it <= 60
+pub type FanCount = Int where 1 <= it <= 9
+pub type FanCounts = List<FanCount> where 1 <= it.size <= 8
+
+fn Fan.planes(self) -> List<Plane> {
+  dip = if @is_vertical { 90.0 } else { F64(@first.dip) }
+  var planes = List<Plane>()
+  for at, count in @counts {
+    dip_direction = F64((@first.dip_direction + at * @step) % 360)
+    planes.grow_by(count, Plane { dip_direction, dip })
+  }
+
+  planes
+}
+
+pub type WholeRadius = Int where 5 <= it <= 45
+pub type SmallMinSize = Int where 1 <= it <= 12
+pub type Clusters = List<Reading> where it.size <= 5
+
+// A run with any options, on two fans, some random clusters and a few strays.
+pub data Survey {
+  fans: [Fan; 2],
+  clusters: Clusters,
+  seed: u16,
+  radius: WholeRadius,
+  min_size: SmallMinSize,
+}
+
+pub fn Survey.faults(self) -> List<Fault> {
+  var rng = random.new(@seed)
+  var poles = noise(edit rng, 2 * @clusters.size)
+  for center in @clusters {
+    poles.extend(cluster(edit rng, center.pole(), F64(@radius) / 4.0, 15))
+  }
+
+  named(@fans.flat_map(fan => fan.planes()) + poles.map(it => it.plane()))
 }

@@ -43,3 +43,35 @@ pub fn Pole.alignment(self, other: Pole) -> F64 { @unit.dot(other.unit).abs() }
 pub fn Pole.angle_to(self, other: Pole) -> F64 {
   @unit.cross(other.unit).length().atan2(@alignment(other)).to_degrees()
 }
+
+// A sum of floats depends on its order, so poles are sorted before they're added up. Otherwise the
+// order of the rows could decide a tie.
+pub fn in_fixed_order(poles: [Pole]) -> List<Pole> {
+  claim is_permutation(result, poles)
+  claim result.sorted((a, b) => a.sort_key() < b.sort_key())
+
+  poles.sorted_by(pole => pole.sort_key())
+}
+
+// Bits tell 0 from -0, so only identical poles tie.
+fn Pole.sort_key(self) -> (u64, u64, u64) {
+  (@unit.x.ordered_bits(), @unit.y.ordered_bits(), @unit.z.ordered_bits())
+}
+
+pub proof fn order_is_fixed(poles: [Pole], shuffled: [Pole]) {
+  require is_permutation(poles, shuffled)
+
+  claim identical(in_fixed_order(poles), in_fixed_order(shuffled))
+
+  prove every a: Pole {
+    every b: Pole {
+      if a.sort_key() == b.sort_key() { identical(a, b) }
+    }
+  }
+
+  permutation_sorted(
+    in_fixed_order(poles),
+    in_fixed_order(shuffled),
+    (a, b) => a.sort_key() < b.sort_key(),
+  )
+}
