@@ -26,6 +26,8 @@
 - A fault with no name is called by its line in the file. Names don't have to be unique.
 - Angles are shown in whole degrees, and strikes by the right-hand rule. A dip that rounds to 90°
   is "vertical", with a strike below 180°, and one that rounds to 0° is "horizontal".
+- A vertical fault's dot is on the rim opposite the dip direction that was written down, but that
+  side changes no family. A vertical average's pole is on the rim with most of its family's dots.
 - Families are numbered from the largest. Their colors repeat after eight.
 - A peak has to stand 3.5 standard errors above the median density, and 2.5 above any ridge to a
   higher peak. Both must also be under three quarters of its height. So a fault by itself makes

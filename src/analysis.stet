@@ -21,7 +21,7 @@ pub fn analyze(faults: [Fault], radius: Radius, min_size: MinSize) -> Analysis {
   // No angle is given to a diffuse family.
   claim every angle in result.angles { joins_averages(angle, result.grouping.families) }
 
-  poles = faults.map(fault => fault.plane.pole())
+  poles = faults.map(fault => fault.plane.standard_pole())
   density = Density(poles, radius)
   grouping = families.group(poles, peaks.assign(poles, density), min_size)
   Analysis { faults, density, grouping, angles: angles_between(grouping.families) }

@@ -1,7 +1,9 @@
 import random
 import vectors { vec3 }
 import ./average { Average }
-import ./samples { Survey, cluster, faults_of, named, noise, pole, ring }
+import ./samples {
+  SmallMinSize, Survey, WholeAzimuth, WholeRadius, cluster, faults_of, named, noise, pole, ring,
+}
 import ./sphere { Plane }
 
 fn analysis_of(poles: [Pole]) -> Analysis { analyze(faults_of(poles), 20.0, 5) }
@@ -114,4 +116,55 @@ test "the order of the rows doesn't tip a spread of 25°, or an average that's h
   )
   expect findings(faults, 45, 5).families.size == 1
   expect findings(faults.reversed(), 45, 5) == findings(faults, 45, 5)
+}
+
+// The same plane, as someone else could have written it down.
+fn reread(plane: Plane) -> Plane {
+  if plane.dip == 90.0 or plane.dip == 0.0 {
+    return Plane { ..plane, dip_direction: (plane.dip_direction + 180.0).floor_mod(360.0) }
+  }
+
+  if plane.dip_direction == 0.0 { Plane { ..plane, dip_direction: 360.0 } } else { plane }
+}
+
+test "reading some faults from the other side changes nothing, with any options" (survey: Survey) {
+  set_time_limit(120s)
+  faults = survey.faults()
+  var rng = random.new(survey.seed)
+  mixed = faults.map(it => Fault {
+    ..it,
+    plane: if rng.chance(0.5) { reread(it.plane) } else { it.plane },
+  })
+
+  expect findings(mixed, survey.radius, survey.min_size)
+    == findings(faults, survey.radius, survey.min_size)
+}
+
+test "the side doesn't tip a spread of 25°, or an average that's halfway" {
+  planes = each(
+    copies(4, 20.0, 90.0) + copies(24, 70.0, 90.0) + copies(4, 120.0, 90.0),
+    copies(3, 187.0, 90.0) + copies(3, 188.0, 90.0),
+    copies(3, 114.4, 90.0) + copies(3, 119.4, 90.0),
+  )
+  expect findings(named(planes), 45, 5).families.size == 1
+  expect findings(named(planes.map(it => reread(it))), 45, 5) == findings(named(planes), 45, 5)
+}
+
+test "steep faults on opposite rims are one vertical family, at any radius" (
+  direction: WholeAzimuth,
+  radius: WholeRadius,
+  extra: SmallMinSize,
+) {
+  set_time_limit(120s)
+  half = 2 + extra
+  dip = 90 - radius / 5
+  faults = faults_of(
+    List.filled(half, pole(direction, dip)) + List.filled(half, pole(direction + 180, dip))
+  )
+
+  // Neither rim has enough faults by itself.
+  [family] = analyze(faults, F64(radius), 2 * half).grouping.families else panic("one was planted")
+  expect family.average.pole is some(average) and average.angle_to(pole(direction, 90)) < 1e-6
+  expect family.average.spread.is_near(F64(90 - dip), 1e-6)
+  expect analyze(faults, F64(radius), 2 * half + 1).grouping.families.is_empty()
 }

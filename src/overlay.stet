@@ -16,7 +16,8 @@ const max_joined_families = 4
 pub data Overlay { lines: Html = "", marks: Html = "" }
 
 pub fn draw(analysis: Analysis) -> Overlay {
-  averages = analysis.averages()
+  averages =
+    analysis.averages().map(((family, pole)) => (family, among_dots(analysis, family, pole)))
   var overlay = Overlay {}
   var layout = Layout {
     dots: analysis.faults.map(fault => on_page(net.place(fault.plane.pole()))),
@@ -41,6 +42,15 @@ pub fn draw(analysis: Analysis) -> Overlay {
 
   for (family, pole) in averages { overlay.add_pole(edit layout, family, pole) }
   overlay
+}
+
+// A vertical plane's pole could go on either rim. This picks the one with most of its family's
+// dots.
+fn among_dots(analysis: Analysis, family: Int, average: Pole) -> Pole {
+  other = average.on_other_rim() else return average
+  members = analysis.grouping.families[family].members
+  near_other = members.count(at => analysis.faults[at].plane.pole().unit.dot(other.unit) > 0.0)
+  if 2 * near_other > members.size { other } else { average }
 }
 
 fn Overlay.add_angle(edit self, edit layout: Layout, arc: [Curve], angle: Angle) {

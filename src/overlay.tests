@@ -37,3 +37,10 @@ test "every plane is drawn, but only four are joined" {
 test "there's a spot for a label wherever a pole is" (reading: Reading) {
   expect not spots_around(on_page(net.place(reading.pole()))).is_empty()
 }
+
+test "a vertical family's average pole is on the rim that has most of its dots" {
+  direction = each(0, 30, 90, 135, 180, 210, 270, 315)
+  overlay = overlay_of(five_of_each([pole(direction, 90)]) + [pole(direction + 180, 90)])
+  spot = on_page(net.place(pole(direction, 90)))
+  expect overlay.marks.text().contains(diamond(spot, family_color(0)).text())
+}

@@ -22,11 +22,26 @@ pub fn Plane.pole(self) -> Pole {
   Pole.along(vec3(-dip.sin() * direction.sin(), -dip.sin() * direction.cos(), dip.cos()))
 }
 
+// The same pole, to the last bit, however the plane was written down. `pole` keeps a vertical plane
+// on the side that it was read from, and the two sides round differently, which could decide a tie.
+pub fn Plane.standard_pole(self) -> Pole {
+  if @dip == 0.0 { return Plane { dip_direction: 0.0, dip: 0.0 }.pole() }
+
+  // As floats, 190.1 - 180 isn't 10.1 until it's rounded.
+  period = if @dip == 90.0 { 180.0 } else { 360.0 }
+  Plane { ..self, dip_direction: @dip_direction.floor_mod(period).round_to(10) }.pole()
+}
+
 // Returns the pole along a vector of any length but zero, whichever way that points.
 pub fn Pole.along(vector: Vec3<F64>) -> Pole {
   unit = vector.normalize() else panic("a pole needs a direction")
   if unit.z >= 0.0 { return Pole { unit } }
   Pole { unit: vec3(-unit.x, -unit.y, -unit.z) }
+}
+
+// The same line by its other end, if both ends are on the rim.
+pub fn Pole.on_other_rim(self) -> Pole? {
+  if @unit.z < 1e-9 { Pole { unit: vec3(-@unit.x, -@unit.y, @unit.z) } } else { none }
 }
 
 pub fn Pole.plane(self) -> Plane {

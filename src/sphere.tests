@@ -1,3 +1,4 @@
+import arrays
 import ./samples { Reading, WholeAzimuth, pole }
 
 test "a pole points down, and away from the dip" {
@@ -27,4 +28,20 @@ test "the angle between planes is the acute one" {
   expect pole(90, 60).angle_to(pole(270, 60)).is_near(60.0, 1e-9)
   expect pole(90, 20).angle_to(pole(270, 20)).is_near(40.0, 1e-9)
   expect pole(0, 90).angle_to(pole(90, 35)).is_near(90.0, 1e-9)
+}
+
+test "a standard pole is on the same line as the pole" (dip_direction: Azimuth, dip: Dip) {
+  plane = Plane { dip_direction, dip: each(dip, 0.0, 0.01, 89.99, 90.0) }
+  expect plane.standard_pole().angle_to(plane.pole()) < 1e-9
+}
+
+test "a vertical plane has one standard pole, by either strike or either dip direction" {
+  for hundredths in 0..36_000 {
+    [strike, right, back, left] =
+      arrays.map([0, 9000, 18_000, 27_000], turn => F64((hundredths + turn) % 36_000) / 100.0)
+    expected = Plane.from_strike(strike, 90.0).standard_pole()
+    expect Plane.from_strike(back, 90.0).standard_pole() == expected
+    expect Plane { dip_direction: right, dip: 90.0 }.standard_pole() == expected
+    expect Plane { dip_direction: left, dip: 90.0 }.standard_pole() == expected
+  }
 }
