@@ -18,8 +18,9 @@ pub fn analyze(faults: [Fault], radius: Radius, min_size: MinSize) -> Analysis {
   claim every fault in 0..faults.size { times_listed(result.grouping, fault) == 1 }
   claim every family in result.grouping.families { family.members.size >= min_size }
 
-  // No angle is given to a diffuse family.
+  // No angle is given to a diffuse family. Every other pair has one, which is between their planes.
   claim every angle in result.angles { joins_averages(angle, result.grouping.families) }
+  claim has_each_pair_once(result.angles, result.grouping.families)
 
   poles = faults.map(fault => fault.plane.standard_pole())
   density = Density(poles, radius)
@@ -29,17 +30,50 @@ pub fn analyze(faults: [Fault], radius: Radius, min_size: MinSize) -> Analysis {
 
 spec fn joins_averages(angle: Angle, all: [Family]) -> Bool {
   0 <= angle.first < angle.second < all.size
-    and all[angle.first].average.pole is not none
-    and all[angle.second].average.pole is not none
+    and all[angle.first].average.pole is some(from)
+    and all[angle.second].average.pole is some(to)
+    and identical(angle.degrees, from.angle_to(to))
+}
+
+spec fn times_joined(angles: [Angle], first: Int, second: Int) -> Int {
+  angles.count(angle => angle.first == first and angle.second == second)
+}
+
+spec fn is_averaged_pair(all: [Family], first: Int, second: Int) -> Bool {
+  0 <= first < second < all.size
+    and all[first].average.pole is not none
+    and all[second].average.pole is not none
+}
+
+spec fn has_each_pair_once(angles: [Angle], all: [Family]) -> Bool {
+  every a: Int {
+    every b: Int {
+      times_joined(angles, a, b) == Int(is_averaged_pair(all, a, b))
+    }
+  }
 }
 
 fn angles_between(all: [Family]) -> List<Angle> {
   claim every angle in result { joins_averages(angle, all) }
+  claim has_each_pair_once(result, all)
 
   var angles = List<Angle>()
   for first in 0..all.size {
+    invariant every a: Int {
+      every b: Int {
+        times_joined(angles, a, b) == Int(is_averaged_pair(all, a, b) and a < first)
+      }
+    }
+
     from = all[first].average.pole else continue
     for second in first + 1..all.size {
+      invariant every a: Int {
+        every b: Int {
+          times_joined(angles, a, b)
+            == Int(is_averaged_pair(all, a, b) and (a < first or a == first and b < second))
+        }
+      }
+
       to = all[second].average.pole else continue
       angles.push(Angle { first, second, degrees: from.angle_to(to) })
     }
@@ -50,6 +84,14 @@ fn angles_between(all: [Family]) -> List<Angle> {
 
 // The families that have an average plane, each by its position and with that plane's pole.
 pub fn Analysis.averages(self) -> List<(Int, Pole)> {
+  spec all = @grouping.families
+  claim every found in result {
+    0 <= found.0 < all.size and identical(all[found.0].average.pole, some(found.1))
+  }
+
+  claim every at in 1..result.size { result[at - 1].0 < result[at].0 }
+  claim result.size == all.count(family => family.average.pole is not none)
+
   var found = List<(Int, Pole)>()
   for position, family in @grouping.families {
     if family.average.pole is some(pole) { found.push((position, pole)) }
