@@ -1,6 +1,7 @@
 // All that's worked out from a survey. The plot and the report only show it.
+import ./average { Average }
 import ./density { Density, Radius }
-import ./families { Family, Grouping, MinSize, times_listed }
+import ./families { Family, Grouping, MinSize, is_largest_first, times_listed }
 import ./faults { Fault }
 import ./peaks
 import ./sphere { Pole }
@@ -13,19 +14,37 @@ pub data Analysis { faults: List<Fault>, density: Density, grouping: Grouping, a
 pub fn analyze(faults: [Fault], radius: Radius, min_size: MinSize) -> Analysis {
   require faults.size > 0
 
-  // Every fault is in one family or is scattered.
+  // Every fault is in one family or is scattered, and nothing else is listed.
   claim identical(result.faults[..], faults)
-  claim every fault in 0..faults.size { times_listed(result.grouping, fault) == 1 }
+  claim every fault: Int {
+    times_listed(result.grouping, fault) == Int(0 <= fault < faults.size)
+  }
+
   claim every family in result.grouping.families { family.members.size >= min_size }
+  claim is_largest_first(result.grouping.families)
+
+  // A family's average plane and spread come from its own faults, and the density from all of them.
+  claim every family in result.grouping.families {
+    identical(family.average, Average.of(family.members.map(member => poles_of(faults)[member])))
+  }
+
+  claim identical(result.density, Density(poles_of(faults), radius))
 
   // No angle is given to a diffuse family. Every other pair has one, which is between their planes.
   claim every angle in result.angles { joins_averages(angle, result.grouping.families) }
   claim has_each_pair_once(result.angles, result.grouping.families)
 
-  poles = faults.map(fault => fault.plane.standard_pole())
+  poles = poles_of(faults)
   density = Density(poles, radius)
   grouping = families.group(poles, peaks.assign(poles, density), min_size)
   Analysis { faults, density, grouping, angles: angles_between(grouping.families) }
+}
+
+fn poles_of(faults: [Fault]) -> List<Pole> {
+  claim result.size == faults.size
+  claim every at, fault in faults { identical(result[at], fault.plane.standard_pole()) }
+
+  faults.map(fault => fault.plane.standard_pole())
 }
 
 spec fn joins_averages(angle: Angle, all: [Family]) -> Bool {

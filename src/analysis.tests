@@ -1,6 +1,5 @@
 import random
 import vectors { vec3 }
-import ./average { Average }
 import ./samples {
   SmallMinSize, Survey, WholeAzimuth, WholeRadius, cluster, faults_of, named, noise, pole, ring,
 }

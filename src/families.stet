@@ -11,6 +11,10 @@ pub spec fn times_listed(grouping: Grouping, pole: Int) -> Int {
   grouping.families.sum(family => family.members.count_of(pole)) + grouping.scattered.count_of(pole)
 }
 
+pub spec fn is_largest_first(families: [Family]) -> Bool {
+  every at in 1..families.size { families[at - 1].members.size >= families[at].members.size }
+}
+
 // Makes a family, largest first, of each set of at least `min_size` poles that share a peak.
 pub fn group(poles: [Pole], peaks: [Int?], min_size: MinSize) -> Grouping {
   require peaks.size == poles.size
@@ -21,6 +25,15 @@ pub fn group(poles: [Pole], peaks: [Int?], min_size: MinSize) -> Grouping {
   }
 
   claim every family in result.families { family.members.size >= min_size }
+  claim every family in result.families {
+    every member in family.members { 0 <= member < poles.size }
+  }
+
+  claim every family in result.families {
+    identical(family.average, Average.of(family.members.map(member => poles[member])))
+  }
+
+  claim is_largest_first(result.families)
 
   var by_peak = List<PeakMembers>(), scattered = List<Int>()
   for pole, peak in peaks {
