@@ -2,7 +2,7 @@
 import ./average { Average }
 import ./sphere { Pole }
 
-pub data Family { members: List<Int>, average: Average }
+pub data Family { peak: Int, members: List<Int>, average: Average }
 pub data Grouping { families: List<Family>, scattered: List<Int> }
 
 pub type MinSize = Int where it >= 1
@@ -11,8 +11,24 @@ pub spec fn times_listed(grouping: Grouping, pole: Int) -> Int {
   grouping.families.sum(family => family.members.count_of(pole)) + grouping.scattered.count_of(pole)
 }
 
+// Peaks break ties of size, so that the order of the poles never does.
 pub spec fn is_largest_first(families: [Family]) -> Bool {
-  every at in 1..families.size { families[at - 1].members.size >= families[at].members.size }
+  every later in 0..families.size {
+    every earlier in 0..later { families[earlier].rank() < families[later].rank() }
+  }
+}
+
+spec fn Family.rank(self) -> (Int, Int) { (-@members.size, @peak) }
+
+// The poles that are in a peak's patch, in order.
+pub spec fn under(peak: Int, peaks: [Int?]) -> [Int] {
+  claim every pole: Int {
+    result.has(pole) == (0 <= pole < peaks.size and peaks[pole] == peak)
+  }
+
+  if peaks.is_empty() { return [] }
+  last = peaks.size - 1
+  if peaks[last] == peak { under(peak, peaks[..last]) + [last] } else { under(peak, peaks[..last]) }
 }
 
 // Makes a family, largest first, of each set of at least `min_size` poles that share a peak.
@@ -35,20 +51,16 @@ pub fn group(poles: [Pole], peaks: [Int?], min_size: MinSize) -> Grouping {
 
   claim is_largest_first(result.families)
 
-  var by_peak = List<PeakMembers>(), scattered = List<Int>()
-  for pole, peak in peaks {
-    invariant every other: Int {
-      by_peak.sum(set => set.members.count_of(other)) + scattered.count_of(other)
-        == if 0 <= other < pole { 1 } else { 0 }
+  // A family is all the poles under its peak, and every peak with enough poles has a family.
+  claim every family in result.families { family.members == under(family.peak, peaks) }
+  claim every peak: Int {
+    if under(peak, peaks).size >= min_size {
+      any family in result.families { family.peak == peak }
     }
-
-    if peak is some(number) { add_member(edit by_peak, number, pole) } else { scattered.push(pole) }
   }
 
-  // Peaks break ties of size, so that the order of the poles never does.
-  by_peak.sort_by(set => (-set.members.size, set.peak))
-
-  var families = List<Family>()
+  (by_peak, strays) = split_by_peak(peaks)
+  var families = List<Family>(), scattered = strays
   for at, set in by_peak {
     invariant every pole: Int {
       families.sum(family => family.members.count_of(pole))
@@ -57,9 +69,24 @@ pub fn group(poles: [Pole], peaks: [Int?], min_size: MinSize) -> Grouping {
         == if 0 <= pole < poles.size { 1 } else { 0 }
     }
 
+    invariant families.size <= at
+    invariant every k, family in families {
+      family.peak == by_peak[k].peak and family.members == by_peak[k].members
+    }
+
+    invariant every k in families.size..at { by_peak[k].members.size < min_size }
+    invariant every family in families {
+      every member in family.members { 0 <= member < poles.size }
+    }
+
+    invariant every family in families {
+      identical(family.average, Average.of(family.members.map(member => poles[member])))
+    }
+
     if set.members.size >= min_size {
+      prove families.size == at by { prove by_peak[families.size].members.size >= min_size }
       average = Average.of(set.members.map(member => poles[member]))
-      families.push(Family { members: set.members, average })
+      families.push(Family { peak: set.peak, members: set.members, average })
     } else {
       scattered.extend(set.members)
     }
@@ -70,6 +97,47 @@ pub fn group(poles: [Pole], peaks: [Int?], min_size: MinSize) -> Grouping {
 }
 
 data PeakMembers { peak: Int, members: List<Int> }
+
+fn PeakMembers.rank(self) -> (Int, Int) { (-@members.size, @peak) }
+
+// Returns the poles under each peak, largest set first, and those that are under none.
+fn split_by_peak(peaks: [Int?]) -> (List<PeakMembers>, List<Int>) {
+  claim every pole: Int {
+    result.0.sum(set => set.members.count_of(pole)) + result.1.count_of(pole)
+      == if 0 <= pole < peaks.size { 1 } else { 0 }
+  }
+
+  claim are_sets_of(result.0, peaks)
+  claim every later in 0..result.0.size {
+    every earlier in 0..later { result.0[earlier].rank() < result.0[later].rank() }
+  }
+
+  var by_peak = List<PeakMembers>(), scattered = List<Int>()
+  for pole, peak in peaks {
+    invariant every other: Int {
+      by_peak.sum(set => set.members.count_of(other)) + scattered.count_of(other)
+        == if 0 <= other < pole { 1 } else { 0 }
+    }
+
+    invariant are_sets_of(by_peak, peaks[..pole])
+
+    if peak is some(number) { add_member(edit by_peak, number, pole) } else { scattered.push(pole) }
+  }
+
+  by_peak.sort_by(set => set.rank())
+  (by_peak, scattered)
+}
+
+// Whether there's exactly one set for each peak, which has all of its poles.
+spec fn are_sets_of(sets: [PeakMembers], peaks: [Int?]) -> Bool {
+  (every set in sets { set.members == under(set.peak, peaks) })
+    and (every a in 0..sets.size {
+      every b in 0..a { sets[a].peak != sets[b].peak }
+    })
+    and every peak: Int {
+      under(peak, peaks).is_empty() or any set in sets { set.peak == peak }
+    }
+}
 
 fn add_member(edit sets: List<PeakMembers>, peak: Int, pole: Int) {
   match sets.find_where(set => set.peak == peak) {
