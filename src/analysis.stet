@@ -1,7 +1,9 @@
 // All that's worked out from a survey. The plot and the report only show it.
+part proofs/analysis
+
 import ./average { Average }
-import ./density { Density, Radius }
-import ./families { Family, Grouping, MinSize, is_largest_first, times_listed }
+import ./density { Density, Radius, density_ignores_order }
+import ./families { Family, Grouping, MinSize, has_own_average, is_largest_first, times_listed }
 import ./faults { Fault }
 import ./peaks
 import ./sphere { Pole }
@@ -24,15 +26,13 @@ pub fn analyze(faults: [Fault], radius: Radius, min_size: MinSize) -> Analysis {
   claim is_largest_first(result.grouping.families)
 
   // A family's average plane and spread come from its own faults, and the density from all of them.
-  claim every family in result.grouping.families {
-    identical(family.average, Average.of(family.members.map(member => poles_of(faults)[member])))
-  }
-
+  claim every family in result.grouping.families { has_own_average(family, poles_of(faults)) }
   claim identical(result.density, Density(poles_of(faults), radius))
 
   // No angle is given to a diffuse family. Every other pair has one, which is between their planes.
   claim every angle in result.angles { joins_averages(angle, result.grouping.families) }
   claim has_each_pair_once(result.angles, result.grouping.families)
+  claim is_analysis(result, radius, min_size)
 
   poles = poles_of(faults)
   density = Density(poles, radius)
@@ -40,8 +40,40 @@ pub fn analyze(faults: [Fault], radius: Radius, min_size: MinSize) -> Analysis {
   Analysis { faults, density, grouping, angles: angles_between(grouping.families) }
 }
 
+// The order of the rows changes no family's number, members, average plane or spread.
+pub proof fn analysis_ignores_order(
+  faults: [Fault],
+  shuffled: [Fault],
+  radius: Radius,
+  min_size: MinSize,
+) {
+  require faults.size > 0, is_permutation(faults, shuffled)
+
+  claim if analyze(faults, radius, min_size) returns before
+      and analyze(shuffled, radius, min_size) returns after {
+    have_same_families(before, after)
+  }
+
+  if analyze(faults, radius, min_size) returns before
+      and analyze(shuffled, radius, min_size) returns after {
+    same_families(before, after, radius, min_size)
+  }
+}
+
+spec fn have_same_families(before: Analysis, after: Analysis) -> Bool {
+  others = after.grouping.families
+  before.grouping.families.size == others.size and every at, family in before.grouping.families {
+    identical(family.average, others[at].average) and every row, fault in before.faults {
+      every new_row, moved in after.faults {
+        if identical(fault, moved) { family.members.has(row) == others[at].members.has(new_row) }
+      }
+    }
+  }
+}
+
 fn poles_of(faults: [Fault]) -> List<Pole> {
   claim result.size == faults.size
+  claim every fault in faults { fault.plane.standard_pole() returns _ }
   claim every at, fault in faults { identical(result[at], fault.plane.standard_pole()) }
 
   faults.map(fault => fault.plane.standard_pole())

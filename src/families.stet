@@ -1,5 +1,7 @@
 // Sorts poles into families. A pole is known by its position in the list that was given.
-import ./average { Average }
+part proofs/families
+
+import ./average { Average, average_ignores_order }
 import ./sphere { Pole }
 
 pub data Family { peak: Int, members: List<Int>, average: Average }
@@ -9,6 +11,13 @@ pub type MinSize = Int where it >= 1
 
 pub spec fn times_listed(grouping: Grouping, pole: Int) -> Int {
   grouping.families.sum(family => family.members.count_of(pole)) + grouping.scattered.count_of(pole)
+}
+
+// Whether a family's average plane and spread are those of its own members' poles.
+pub spec fn has_own_average(family: Family, poles: [Pole]) -> Bool {
+  if not every member in family.members { 0 <= member < poles.size } { return false }
+  own = family.members.map(member => poles[member])
+  own.size > 0 and Average.of(own) returns _ and identical(family.average, Average.of(own))
 }
 
 // Peaks break ties of size, so that the order of the poles never does.
@@ -41,13 +50,7 @@ pub fn group(poles: [Pole], peaks: [Int?], min_size: MinSize) -> Grouping {
   }
 
   claim every family in result.families { family.members.size >= min_size }
-  claim every family in result.families {
-    every member in family.members { 0 <= member < poles.size }
-  }
-
-  claim every family in result.families {
-    identical(family.average, Average.of(family.members.map(member => poles[member])))
-  }
+  claim every family in result.families { has_own_average(family, poles) }
 
   claim is_largest_first(result.families)
 
@@ -75,13 +78,7 @@ pub fn group(poles: [Pole], peaks: [Int?], min_size: MinSize) -> Grouping {
     }
 
     invariant every k in families.size..at { by_peak[k].members.size < min_size }
-    invariant every family in families {
-      every member in family.members { 0 <= member < poles.size }
-    }
-
-    invariant every family in families {
-      identical(family.average, Average.of(family.members.map(member => poles[member])))
-    }
+    invariant every family in families { has_own_average(family, poles) }
 
     if set.members.size >= min_size {
       prove families.size == at by { prove by_peak[families.size].members.size >= min_size }

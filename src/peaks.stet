@@ -23,15 +23,29 @@ type Landscape { mesh: Mesh, counts: List<F64>, background: F64 }
 pub fn assign(poles: [Pole], density: Density) -> List<Int?> {
   claim result.size == poles.size
 
+  // A pole's peak depends on its direction, and not on its place in the list.
+  claim Territories(density) returns _
+  claim every at, pole in poles { result[at] == Territories(density).peak_of(pole) }
+
+  territories = Territories(density)
+  poles.map(pole => territories.peak_of(pole))
+}
+
+// A landscape, and the peak that owns each of its nodes.
+pub type Territories { landscape: Landscape, owners: List<Int?> }
+
+pub fn Territories.new(density: Density) -> Territories {
   landscape = Landscape(density)
   owners = landscape.patches(landscape.peaks())
-  poles.map(pole => {
-    node = landscape.mesh.node_of(pole)
-    peak = try owners[node]
+  Territories { landscape, owners }
+}
 
-    // A pole adds about 1 to its own count, which is no evidence that it has company.
-    if landscape.counts[node] - 1.0 >= landscape.edge_of(peak) { some(peak) } else { none }
-  })
+pub fn Territories.peak_of(self, pole: Pole) -> Int? {
+  node = @landscape.mesh.node_of(pole)
+  peak = try @owners[node]
+
+  // A pole adds about 1 to its own count, which is no evidence that it has company.
+  if @landscape.counts[node] - 1.0 >= @landscape.edge_of(peak) { peak } else { none }
 }
 
 fn Landscape.new(density: Density) -> Landscape {

@@ -1,0 +1,70 @@
+// Why the order of the rows changes no family.
+part of analysis
+
+spec fn is_analysis(analysis: Analysis, radius: Radius, min_size: MinSize) -> Bool {
+  if analysis.faults.is_empty() or not (poles_of(analysis.faults) returns _) { return false }
+  poles = poles_of(analysis.faults)
+  Density(poles, radius) returns _
+    and identical(analysis.density, Density(poles, radius))
+    and peaks.assign(poles, analysis.density) returns _
+    and families.group(poles, peaks.assign(poles, analysis.density), min_size) returns _
+    and identical(
+      analysis.grouping,
+      families.group(poles, peaks.assign(poles, analysis.density), min_size),
+    )
+}
+
+proof fn same_families(before: Analysis, after: Analysis, radius: Radius, min_size: MinSize) {
+  require is_permutation(before.faults, after.faults)
+  require is_analysis(before, radius, min_size), is_analysis(after, radius, min_size)
+  claim have_same_families(before, after)
+
+  poles = poles_of(before.faults)
+  shuffled = poles_of(after.faults)
+  moved_together(before.faults, after.faults, poles, shuffled)
+  density_ignores_order(poles, shuffled, radius)
+  density = Density(poles, radius)
+  territories = peaks.Territories(density)
+  families.grouping_ignores_order(
+    poles,
+    shuffled,
+    peaks.assign(poles, density),
+    peaks.assign(shuffled, density),
+    pole => territories.peak_of(pole),
+    min_size,
+    before.grouping,
+    after.grouping,
+  )
+}
+
+// If each fault keeps its pole, shuffling the faults only shuffles the poles.
+proof fn moved_together(faults: [Fault], moved: [Fault], poles: [Pole], shuffled: [Pole]) {
+  require is_permutation(faults, moved)
+  require 0 < faults.size, faults.size == poles.size, moved.size == shuffled.size
+  require every row, fault in faults {
+    every new_row, other in moved {
+      if identical(fault, other) { identical(poles[row], shuffled[new_row]) }
+    }
+  }
+
+  claim is_permutation(poles, shuffled)
+
+  prove every row, fault in faults { identical(poles[row_of(fault, faults)], poles[row]) } by {
+    prove identical(faults[row_of(fault, faults)], fault)
+    prove any new_row in 0..moved.size { identical(fault, moved[new_row]) }
+  }
+
+  prove every row, fault in moved { identical(poles[row_of(fault, faults)], shuffled[row]) } by {
+    prove any old_row in 0..faults.size { identical(faults[old_row], fault) }
+    prove identical(faults[row_of(fault, faults)], fault)
+  }
+
+  prove identical(poles, faults.map(fault => poles[row_of(fault, faults)]))
+  prove identical(shuffled, moved.map(fault => poles[row_of(fault, faults)]))
+
+  permutation_map(faults, moved, fault => poles[row_of(fault, faults)])
+}
+
+spec fn row_of(fault: Fault, faults: [Fault]) -> Int {
+  faults.find_where(other => identical(other, fault)) else 0
+}
