@@ -5,6 +5,7 @@ import ./sphere { Azimuth, Dip, Plane }
 pub data Fault { name: Text, plane: Plane }
 
 pub table Problem     | message: Str {
+  not_utf8            | "the table isn't UTF-8 text"
   no_direction_column | "the header needs a column named strike or dip_direction"
   no_dip_column       | "the header needs a column named dip"
   bad_strike          | "the strike has to be a number from 0 to 360"
@@ -14,6 +15,12 @@ pub table Problem     | message: Str {
 }
 
 pub data BadSurvey { line: Int, problem: Problem }
+
+pub fn decode(bytes: [u8]) -> Str {
+  if bytes.utf8() is some(text) { return text }
+  bad_byte = bytes.find_invalid_utf8() else panic("they aren't UTF-8")
+  fail BadSurvey { line: 1 + bytes[..bad_byte].count(byte => byte == '\n'), problem: :not_utf8 }
+}
 
 pub fn parse(text: Str) -> List<Fault> {
   claim if succeeds { result.size > 0 }

@@ -45,3 +45,8 @@ test "a damaged table is read or refused, without a panic" (position: u16, new_b
   faults = parse(input.utf8_lossy()) catch _ { return }
   expect 1 <= faults.size <= 3
 }
+
+test "a degree sign that isn't in UTF-8 is refused with its line" {
+  input = concat(["strike,dip\r\n1,2°\r\n\r\n3,4", [0xb0], "\r\n5,6\r\n"])
+  expect decode(input) fails BadSurvey { line: 4, problem: :not_utf8 }
+}

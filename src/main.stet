@@ -31,8 +31,7 @@ type Failure = bad_survey(Text) | read_failed(Text) | write_failed(Text)
 
 fn read_survey(file: Path?) -> List<Fault> {
   bytes = io.reader_or_stdin(file).read_all() catch e { fail Failure.read_failed("{e}") }
-  text = bytes.utf8() else fail Failure.bad_survey("the table isn't UTF-8 text")
-  faults.parse(text) catch e {
+  faults.parse(faults.decode(bytes)) catch e {
     fail Failure.bad_survey(match e {
       BadSurvey(bad) => "line {bad.line}: {bad.problem.message}"
       csv.ParseError(bad) => "line {bad.line}: {bad.kind.message()}"

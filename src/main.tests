@@ -89,7 +89,7 @@ test "a bad survey is refused, and nothing is saved" with scenarios {
       == refusal(1, "line 3: the dip has to be a number from 0 to 90")
     expect run_command("-o out", input: "strike,dip\n1\n")
       == refusal(1, "line 2: a row has a different number of cells than the header")
-    expect run_command("-o out", input: [0xff]) == refusal(1, "the table isn't UTF-8 text")
+    expect run_command("-o out", input: [0xff]) == refusal(1, "line 1: the table isn't UTF-8 text")
     expect read_file("out") is none
   })
 }
