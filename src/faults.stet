@@ -25,7 +25,15 @@ pub fn decode(bytes: [u8]) -> Str {
 pub fn parse(text: Str) -> List<Fault> {
   claim if succeeds { result.size > 0 }
 
-  var rows = csv.named_reader(text, csv.guess_separator(text))
+  // No row is skipped: there's a fault for each one after the header.
+  claim if succeeds {
+    result.size == rows_in(csv.without_bom(text, true), csv.guess_separator(text)) - 1
+  }
+
+  separator = csv.guess_separator(text)
+  spec body = csv.without_bom(text, true)
+  var rows = csv.named_reader(text, separator)
+  proof csv.table_splits_at_first_record(rows.names, body, separator)
   rows.rename_columns(name => name.trim().lower_ascii().replace(" ", "_").replace("-", "_"))
   if not rows.names.has("strike") and not rows.names.has("dip_direction") {
     fail BadSurvey { line: rows.line, problem: :no_direction_column }
@@ -35,6 +43,10 @@ pub fn parse(text: Str) -> List<Fault> {
 
   var faults = List<Fault>()
   while rows.next() {
+    invariant rows.separator_byte() == separator and not rows.is_exact()
+    invariant faults.size + rows_in(rows.remaining(), separator)
+      == max(rows_in(body, separator) - 1, 0)
+
     plane = plane_in(rows) catch problem { fail BadSurvey { line: rows.line, problem } }
     faults.push(Fault { name: name_in(rows), plane })
   }
@@ -42,6 +54,9 @@ pub fn parse(text: Str) -> List<Fault> {
   if faults.is_empty() { fail BadSurvey { line: rows.line, problem: :no_faults } }
   faults
 }
+
+// Blank lines aren't rows.
+spec fn rows_in(text: [u8], separator: u8) -> Int { csv.table_of(text, separator).size }
 
 // A dip direction wins over a strike, since it doesn't depend on the right-hand rule.
 fn plane_in(row: csv.Reader) -> Plane {

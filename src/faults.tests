@@ -50,3 +50,26 @@ test "a degree sign that isn't in UTF-8 is refused with its line" {
   input = concat(["strike,dip\r\n1,2°\r\n\r\n3,4", [0xb0], "\r\n5,6\r\n"])
   expect decode(input) fails BadSurvey { line: 4, problem: :not_utf8 }
 }
+
+test "every separator and spelling of a column is read" {
+  separator = each(",", ";", "\t", "|")
+  header = [each("dip_direction", "Dip Direction", "DIP-DIRECTION"), "Dip"].join(separator)
+  expect parse("{header}\n100.5{separator}60°\n") == [fault("line 2", 100.5, 60.0)]
+}
+
+test "the first bad row is named, wherever it is" (before: List<Reading?>, after: List<Reading?>) {
+  (row, problem) = each(
+    ("10;20;60,5", Problem.bad_dip),
+    (";;", Problem.bad_dip),
+    ("10;20,5;60", Problem.bad_dip_direction),
+    ("10;;60", Problem.bad_dip_direction),  // The strike doesn't stand in for it.
+  )
+  lines =
+    ["strike;dip_direction;dip"] + rows_or_blanks(before) + [Text(row)] + rows_or_blanks(after)
+  expect parse(lines.join("\n") + "\nx;x;x") fails BadSurvey(bad)
+    and bad == BadSurvey { line: before.size + 2, problem }
+}
+
+fn rows_or_blanks(readings: [Reading?]) -> List<Text> {
+  readings.map(reading => if reading is some(it) { "0;{it.dip_direction};{it.dip}" } else { "" })
+}
