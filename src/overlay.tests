@@ -1,6 +1,8 @@
 import random
 import ./analysis { analyze }
-import ./samples { Reading, faults_of, pole, ring }
+import ./picture { Element, Picture, point }
+import ./plot
+import ./samples { Reading, Survey, crowded, faults_of, pole, ring }
 
 fn overlay_of(poles: [Pole]) -> Overlay { draw(analyze(faults_of(poles), 20.0, 5)) }
 
@@ -43,4 +45,127 @@ test "a vertical family's average pole is on the rim that has most of its dots" 
   overlay = overlay_of(five_of_each([pole(direction, 90)]) + [pole(direction + 180, 90)])
   spot = on_page(net.place(pole(direction, 90)))
   expect overlay.marks.text().contains(diamond(spot, family_color(0)).text())
+}
+
+// Points are rounded to a tenth of a pixel, which is at most this many degrees.
+const rounding = 0.05
+
+// A diamond's path starts at its top corner, 9 pixels above its middle.
+fn middle_of(mark: Element) -> Vec2<F64> {
+  point(mark.get("d").trim_prefix("M").cut('l').0) + vec2(0.0, 9.0)
+}
+
+fn diamonds_in(drawn: Picture) -> List<Element> {
+  drawn.elements.filter(
+    it => it.name == "path"
+      and it.get("d").ends_with("l9 9l-9 9l-9 -9z")
+      and drawn.is_on_net(middle_of(it))
+  )
+}
+
+fn is_on(points: [Vec2<F64>], spot: Vec2<F64>) -> Bool {
+  points.any(it => (it - spot).length() < 0.3)
+}
+
+// Each average plane is drawn whole, and it and its pole have their family's color and name.
+fn check_planes(analysis: Analysis, drawn: Picture) {
+  averages = analysis.averages()
+  planes = drawn.elements.filter(it => it.has("class", "plane"))
+  diamonds = diamonds_in(drawn)
+  tags = drawn.tags().filter(it => drawn.is_on_net(it.spot) and not it.words.ends_with("°"))
+  expect planes.size == averages.size and diamonds.size == averages.size
+  expect tags.size == 2 * averages.size
+
+  for at, (family, average) in averages {
+    name = "F{family + 1}"
+    color = drawn.color_of(name)
+    expect planes[at].has("stroke", color) and diamonds[at].has("stroke", color)
+    expect drawn.pole_at(middle_of(diamonds[at])).angle_to(average) < rounding
+
+    // A plane that's called horizontal is drawn as one.
+    is_flat = average.angle_to(pole(0, 0)) < 0.5
+    normal = if is_flat { pole(0, 0) } else { average }
+    points = planes[at].pieces().flat_map(piece => piece)
+    for spot in points {
+      expect drawn.pole_at(spot).angle_to(normal).is_near(90.0, rounding)
+    }
+
+    expect degrees_along(planes[at], drawn).is_near(if is_flat { 360.0 } else { 180.0 }, 0.5)
+
+    [on_plane] = tags.filter(it => it.words == name and it.fill == color) else panic("one tag")
+    [by_pole] = tags.filter(it => it.words == name and it.ink == color) else panic("one tag")
+    expect is_on(points, on_plane.spot)
+    expect (by_pole.spot - middle_of(diamonds[at])).length() < 89.0
+  }
+}
+
+fn degrees_along(path: Element, drawn: Picture) -> F64 {
+  var total = 0.0
+  for piece in path.pieces() {
+    expect piece.all(spot => drawn.is_on_net(spot))
+    for at in 1..piece.size {
+      total += drawn.pole_at(piece[at - 1]).angle_to(drawn.pole_at(piece[at]))
+    }
+  }
+
+  total
+}
+
+// Each pair of the first four poles is joined the short way, by an arc that's labeled with its
+// angle.
+fn check_arcs(analysis: Analysis, drawn: Picture) {
+  averages = analysis.averages()
+  ends = diamonds_in(drawn).map(it => middle_of(it))
+  arcs = drawn.elements.filter(it => it.has("stroke-dasharray", "5 4") and it.has("fill", "none"))
+  labels = drawn.tags().filter(it => it.words.ends_with("°"))
+  joined = min(averages.size, 4)
+  expect arcs.size == joined * (joined - 1) / 2 and labels.size == arcs.size
+
+  for second in 0..joined {
+    for first in 0..second {
+      between =
+        arcs.filter(it => is_on(ends_of(it), ends[first]) and is_on(ends_of(it), ends[second]))
+      expect between.size == 1
+
+      angle = averages[first].1.angle_to(averages[second].1)
+      expect degrees_along(between[0], drawn).is_near(angle, 0.5)
+
+      words = "F{averages[first].0 + 1}–F{averages[second].0 + 1} {angle.round()}°"
+      expect labels.any(
+        it => it.words == words and between[0].pieces().any(piece => is_on(piece, it.spot))
+      )
+    }
+  }
+}
+
+fn ends_of(path: Element) -> List<Vec2<F64>> {
+  points = path.pieces().flat_map(piece => piece)
+  [points[0], points[points.size - 1]]
+}
+
+fn check_overlay(analysis: Analysis) {
+  drawn = Picture.of(plot.draw(analysis, "Test"))
+  check_planes(analysis, drawn)
+  check_arcs(analysis, drawn)
+}
+
+test "planes and arcs belong to the right families when a diffuse one comes first" {
+  analysis = analyze(crowded(), 10.0, 5)
+  expect analysis.averages().map(it => it.0) == [1, 2, 3, 4, 5]
+  check_overlay(analysis)
+}
+
+test "arcs join poles that are on the rim, at the center or at right angles" {
+  poles = each(
+    [pole(0, 90), pole(90, 90), pole(0, 0), pole(225, 90)],
+    [pole(200, 90), pole(70, 90), pole(20, 45), pole(200, 45)],
+  )
+  analysis = analyze(faults_of(five_of_each(poles)), 20.0, 5)
+  expect analysis.angles.size == 6
+  check_overlay(analysis)
+}
+
+test "any survey's planes and arcs are drawn where they are" (survey: Survey) {
+  set_time_limit(120s)
+  check_overlay(analyze(survey.faults(), F64(survey.radius), survey.min_size))
 }

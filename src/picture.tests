@@ -91,3 +91,32 @@ pub fn winding(curves: [List<Vec2<F64>>], spot: Vec2<F64>) -> Int {
 
   turns
 }
+
+// Some words in a rounded box.
+pub data Tag { words: Text, spot: Vec2<F64>, fill: Text, ink: Text }
+
+pub fn Picture.tags(self) -> List<Tag> {
+  var tags = List<Tag>()
+  for at, box in @elements {
+    if not box.attributes.has("rx") { continue }
+    label = @elements[at + 1]
+    tags.push(Tag {
+      words: label.text,
+      spot: box.spot(),
+      fill: box.get("fill"),
+      ink: label.get("fill"),
+    })
+  }
+
+  tags
+}
+
+pub fn Picture.is_on_net(self, spot: Vec2<F64>) -> Bool {
+  (spot - @center).length() < @radius + 0.2
+}
+
+// The color that the legend gives a family.
+pub fn Picture.color_of(self, family: Str) -> Text {
+  tags = @tags().filter(it => it.words == family and not @is_on_net(it.spot))
+  tags[0].fill
+}

@@ -92,3 +92,14 @@ pub fn Survey.faults(self) -> List<Fault> {
 
   named(@fans.flat_map(fan => fan.planes()) + poles.map(it => it.plane()))
 }
+
+// A diffuse family, and then five with planes. So no family's position among those with a plane is
+// its position among them all, and some of their arcs cross the rim. It needs a radius of 10°.
+pub fn crowded() -> List<Fault> {
+  var poles = List.filled_by(180, step => pole(step, 90))
+  for at, center in [pole(10, 62), pole(185, 55), pole(95, 40), pole(280, 8), pole(300, 50)] {
+    poles.grow_by(20 - at, center)
+  }
+
+  faults_of(poles + [pole(240, 45)])
+}
