@@ -1,6 +1,8 @@
 import random
 import ./analysis { analyze }
-import ./samples { evenly_spread, faults_of, pole, ring }
+import ./picture { Picture }
+import ./plot
+import ./samples { crowded, evenly_spread, faults_of, pole, ring }
 import ./sphere { Pole }
 
 // The words in the legend, in the order that they're written, with a bar after each label.
@@ -43,3 +45,21 @@ test "a long table of angles refers to the report" {
 }
 
 expect names_that_fit(["a".repeat(80), "b"]) == 1
+
+test "each angle is in its two families' row and column, and on the page" {
+  analysis = analyze(crowded(), 10.0, 5)
+  drawn = Picture.of(plot.draw(analysis, "Test"))
+  tags = drawn.tags().filter(it => not drawn.is_on_net(it.spot))
+  texts = drawn.elements.filter(it => it.name == "text")
+  cells = texts.filter(it => it.has("font-size", "14") and it.has("text-anchor", "middle"))
+  read_off = cells.map(cell => {
+    column = tags.first_where(it => it.spot.x == cell.spot().x) else panic("it has a column")
+    row = tags.first_where(it => it.spot.y.is_near(cell.spot().y, 6.0)) else panic("it has a row")
+    "{column.words} {row.words} {cell.text}"
+  })
+
+  expect read_off.size == 10
+  expect read_off.sorted()
+    == analysis.angles.map(it => "F{it.first + 1} F{it.second + 1} {it.degrees.round()}°")
+  expect texts.all(it => it.spot().y < drawn.elements[0].number("height"))
+}

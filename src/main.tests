@@ -115,3 +115,21 @@ test "a reader that goes away ends the tool with 141" with scenarios {
     expect process.wait_for_exit(1m) == 141
   })
 }
+
+test "the radius that's asked for finds the families, and is the one in the key" with scenarios {
+  close = "name,dip_direction,dip\n"
+    + "a,90,20\n".repeat(5)
+    + "b,90,34\n".repeat(4)
+    + "c,90,80\n".repeat(3)
+  with_tool(() => {
+    report = run_command("--format text --min-size 3", input: close).stdout
+    expect report.starts_with("12 faults: 2 families, 0 scattered\n")
+    expect run_command("--format text --min-size 3 --radius 7.5", input: close).stdout
+      .ends_with("planes\n  F1 and F2: 14°\n  F1 and F3: 60°\n  F2 and F3: 46°\n")
+
+    expect run_command("", input: close).stdout.contains("counted within 20°<")
+    svg = run_command("--radius 7.5 --min-size 4", input: close).stdout
+    expect svg.contains("counted within 7.5°<")
+      and svg.contains(">12 faults: 2 families, 3 scattered.")
+  })
+}

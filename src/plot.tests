@@ -1,7 +1,8 @@
 import random
 import ./analysis { analyze }
 import ./faults { Fault }
-import ./samples { Reading, cluster, faults_of, noise, pole }
+import ./picture { Picture }
+import ./samples { Reading, Survey, cluster, crowded, faults_of, noise, pole }
 import ./sphere { Plane, Pole }
 
 fn plot_of(poles: [Pole]) -> Text { draw(analyze(faults_of(poles), 20.0, 5), "Test") }
@@ -39,4 +40,66 @@ test "any survey can be drawn" (first: Reading, rest: List<Reading>, is_fine: Bo
   expect svg.count("</title></circle>") == poles.size
   expect svg.count("class='plane'") == analysis.averages().size
   expect not svg.contains("NaN")
+}
+
+fn check_dots(analysis: Analysis) {
+  drawn = Picture.of(draw(analysis, "Test"))
+  families = analysis.grouping.families
+  colors = List.filled_by(families.size, at => drawn.color_of("F{at + 1}"))
+  expect Set.of(colors).size == min(families.size, 8)
+
+  for row, fault in analysis.faults {
+    title = drawn.elements.find_where(
+      it => it.name == "title" and it.text.starts_with("{fault.name}: ")
+    ) else panic("every fault has a dot")
+    dot = drawn.elements[title - 1]
+    expect drawn.is_on_net(dot.spot())
+      and drawn.pole_at(dot.spot()).angle_to(fault.plane.pole()) < 0.05
+
+    (group, color) = match families.find_where(family => family.members.has(row)) {
+      some(at) => ("F{at + 1}", colors[at])
+      none => ("scattered", Text(paper))
+    }
+
+    expect dot.has("fill", color)
+    expect drawn.elements[title].text == "{fault.name}: {orientation(fault.plane)} ({group})"
+  }
+}
+
+test "a dot is at its fault's pole, in the color that the legend gives its family" {
+  check_dots(analyze(crowded(), 10.0, 5))
+  check_dots(analyze(faults_of(List.filled_by(60, at => pole(at / 5 * 30, 50))), 5.0, 5))
+}
+
+test "any survey's dots are in their places and colors" (survey: Survey) {
+  set_time_limit(120s)
+  check_dots(analyze(survey.faults(), F64(survey.radius), survey.min_size))
+}
+
+test "the compass runs clockwise from north at the top" {
+  drawn = Picture.of(plot_of([pole(0, 0)]))
+  for at, words in [
+    "N", "030°", "060°", "E", "120°", "150°", "S", "210°", "240°", "W", "300°", "330°",
+  ] {
+    [label] = drawn.elements.filter(it => it.text == words) else panic("there's one {words}")
+    expect (drawn.bearing(label.spot()) - F64(30 * at).to_radians()).cos() > 1.0.to_radians().cos()
+  }
+}
+
+test "the grid is the meridians and parallels of a globe whose axis points north" {
+  drawn = Picture.of(plot_of([pole(0, 0)]))
+  [path] = drawn.elements.filter(it => it.has("id", "grid")) else panic("there's one grid")
+  lines = path.pieces().map(piece => piece.map(spot => drawn.pole_at(spot).unit))
+  expect lines.size == 34
+  for line in lines { expect line[0].z < 1e-3 and line[line.size - 1].z < 1e-3 }
+
+  // Ends on the rim could be read as either side.
+  inner = lines.map(line => copy line[1..line.size - 1])
+  for degrees in 10..180 by 10 {
+    angle = F64(degrees).to_radians()
+    expect inner.count(line => line.all(it => it.y.is_near(angle.cos(), 1e-3))) == 1
+    expect inner.count(
+      line => line.all(it => (it.x * angle.sin()).is_near(it.z * angle.cos(), 1e-3))
+    ) == 1
+  }
 }
