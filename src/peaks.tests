@@ -71,3 +71,66 @@ test "ties don't depend on the order of the poles" {
   poles = List.filled(9, pole(90, 20)) + List.filled(9, pole(270, 20)) + [pole(0, 0), pole(0, 0)]
   expect peaks_of(poles.reversed()) == peaks_of(poles).reversed()
 }
+
+// The tests below hold the limits to the numbers in NOTES.md.
+
+// The count that's some standard errors above another.
+fn above(count: F64, errors: F64) -> F64 { (count.sqrt() + errors * 0.15.sqrt()).powi(2) }
+
+// Level ground, but for a short path with these counts. Returns that path's nodes too.
+fn ground_with(counts: [F64], background: F64) -> (Landscape, List<Int>) {
+  mesh = Mesh()
+  dips = [0, 1, 3, 4, 6, 7]  // These are at neighboring nodes.
+  path = List.filled_by(counts.size, step => mesh.node_of(pole(90, dips[step])))
+  var all = List.filled(mesh.poles.size, background)
+  for step, node in path { all[node] = counts[step] }
+  (Landscape { mesh, counts: all, background }, path)
+}
+
+fn peaks_on(counts: [F64], background: F64) -> Int {
+  ground_with(counts, background).0.peaks().size
+}
+
+test "a peak is 3.5 standard errors above the background, which is under 3/4 of its height" {
+  expect peaks_on([above(4.0, 3.49)], 4.0) == 0 and peaks_on([above(4.0, 3.51)], 4.0) == 1
+  expect peaks_on([10_000.0], 7501.0) == 0 and peaks_on([10_000.0], 7499.0) == 1
+}
+
+test "a peak is 2.5 standard errors above a ridge, which is under 3/4 of its height" {
+  expect peaks_on([above(9.0, 2.49), 9.0, 100.0], 0.0) == 1
+  expect peaks_on([above(9.0, 2.51), 9.0, 100.0], 0.0) == 2
+  expect peaks_on([10_000.0, 7501.0, 20_000.0], 0.0) == 1
+  expect peaks_on([10_000.0, 7499.0, 20_000.0], 0.0) == 2
+}
+
+test "a flat top is one peak" { expect peaks_on([50.0, 50.0, 50.0], 0.0) == 1 }
+
+// Whether a pole next to a peak of 100 belongs to it, if the other poles give it this count.
+fn joins_peak(others: F64, background: F64) -> Bool {
+  (landscape, _) = ground_with([100.0, others + 1.0], background)
+  owners = landscape.patches(landscape.peaks())
+  Territories { landscape, owners }.peak_of(pole(90, 1)) is not none
+}
+
+test "a family ends at a tenth of its peak, or 1.5 standard errors above the background" {
+  expect joins_peak(10.01, 0.0) and not joins_peak(9.99, 0.0)
+  expect joins_peak(above(16.0, 1.51), 16.0) and not joins_peak(above(16.0, 1.49), 16.0)
+}
+
+test "two patches meet at the valley, and not halfway" {
+  counts = [100.0, 90.0, 80.0, 70.0, 30.0, 200.0]
+  (landscape, path) = ground_with(counts, 0.0)
+  owners = landscape.patches(landscape.peaks())
+  expect path[..4].all(node => owners[node] == path[0]) and owners[path[5]] == path[5]
+}
+
+test "the background is the median count" {
+  var rng = random.new(1)
+  landscape = Landscape(Density(noise(edit rng, 100), 20.0))
+  expect landscape.counts.count(it => it < landscape.background)
+    == landscape.counts.count(it => it > landscape.background)
+}
+
+test "a fault by itself has no peak, at any radius" {
+  expect peak_count(peaks_of([pole(0, 0)], each(5.0, 20.0, 45.0))) == 0
+}
