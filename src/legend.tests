@@ -63,3 +63,16 @@ test "each angle is in its two families' row and column, and on the page" {
     == analysis.angles.map(it => "F{it.first + 1} F{it.second + 1} {it.degrees.round()}°")
   expect texts.all(it => it.spot().y < drawn.elements[0].number("height"))
 }
+
+test "the legend gives a family's own spread" {
+  words = words_for(List.filled(4, pole(90, 34)) + List.filled(4, pole(90, 46)))
+  expect words.contains("|strike 000°, dip 40° E|F1|8 faults, spread 6°|")
+}
+
+test "the page grows to hold twelve families, and the angles between eight" {
+  analysis = analyze(faults_of(List.filled_by(60, at => pole(at / 5 * 30, 50))), 5.0, 5)
+  drawn = Picture.of(plot.draw(analysis, "Test"))
+  texts = drawn.elements.filter(it => it.name == "text")
+  expect texts.count(it => it.has("font-size", "14") and it.has("text-anchor", "middle")) == 28
+  expect texts.all(it => it.spot().y < drawn.elements[0].number("height"))
+}

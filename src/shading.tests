@@ -92,6 +92,8 @@ test "the key gives the true density for the shade at any spot on the net" {
     it => it.name == "circle" and it.spot() == drawn.center and it.number("r") == drawn.radius
   ) else panic("the shading ends at the rim")
   expect swatches.map(it => it.color) == [disc.get("fill")] + bands.map(it => it.color)
+  expect swatches[0].low == 0.0
+  for at in 1..swatches.size { expect swatches[at - 1].high == swatches[at].low }
 
   var probes = List<(Vec2<F64>, F64)>(), peak = 0.0
   for x in -40..=40 {

@@ -37,3 +37,12 @@ expect orientation(Plane { dip_direction: 360.0, dip: 45.0 }) == "strike 270°, 
 expect orientation(Plane { dip_direction: 100.0, dip: 89.8 }) == "strike 010°, vertical"
 expect orientation(Plane { dip_direction: 280.0, dip: 90.0 }) == "strike 010°, vertical"
 expect orientation(Plane { dip_direction: 77.0, dip: 0.2 }) == "horizontal"
+
+test "the side is the nearest of the sixteen points of the compass" {
+  for at, side in "N NNE NE ENE E ESE SE SSE S SSW SW WSW W WNW NW NNW".words().list() {
+    for offset in [-11.2, 11.2] {
+      dip_direction = (22.5 * F64(at) + offset).floor_mod(360.0)
+      expect orientation(Plane { dip_direction, dip: 45.0 }).ends_with("° {side}")
+    }
+  }
+}
