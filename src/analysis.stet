@@ -32,6 +32,8 @@ pub fn analyze(faults: [Fault], radius: Radius, min_size: MinSize) -> Analysis {
   // No angle is given to a diffuse family. Every other pair has one, which is between their planes.
   claim every angle in result.angles { joins_averages(angle, result.grouping.families) }
   claim has_each_pair_once(result.angles, result.grouping.families)
+
+  // This is what `analysis_ignores_order` builds on.
   claim is_analysis(result, radius, min_size)
 
   poles = poles_of(faults)
@@ -110,12 +112,6 @@ fn angles_between(all: [Family]) -> List<Angle> {
 
   var angles = List<Angle>()
   for first in 0..all.size {
-    invariant every a: Int {
-      every b: Int {
-        times_joined(angles, a, b) == Int(is_averaged_pair(all, a, b) and a < first)
-      }
-    }
-
     from = all[first].average.pole else continue
     for second in first + 1..all.size {
       invariant every a: Int {

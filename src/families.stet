@@ -72,13 +72,9 @@ pub fn group(poles: [Pole], peaks: [Int?], min_size: MinSize) -> Grouping {
         == if 0 <= pole < poles.size { 1 } else { 0 }
     }
 
-    invariant families.size <= at
     invariant every k, family in families {
       family.peak == by_peak[k].peak and family.members == by_peak[k].members
     }
-
-    invariant every k in families.size..at { by_peak[k].members.size < min_size }
-    invariant every family in families { has_own_average(family, poles) }
 
     if set.members.size >= min_size {
       prove families.size == at by { prove by_peak[families.size].members.size >= min_size }
@@ -116,6 +112,7 @@ fn split_by_peak(peaks: [Int?]) -> (List<PeakMembers>, List<Int>) {
         == if 0 <= other < pole { 1 } else { 0 }
     }
 
+    // Each peak so far has one set, with all of its poles so far.
     invariant are_sets_of(by_peak, peaks[..pole])
 
     if peak is some(number) { add_member(edit by_peak, number, pole) } else { scattered.push(pole) }

@@ -43,7 +43,6 @@ pub fn parse(text: Str) -> List<Fault> {
 
   var faults = List<Fault>()
   while rows.next() {
-    invariant rows.separator_byte() == separator and not rows.is_exact()
     invariant faults.size + rows_in(rows.remaining(), separator)
       == max(rows_in(body, separator) - 1, 0)
 

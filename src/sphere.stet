@@ -83,10 +83,4 @@ pub proof fn order_is_fixed(poles: [Pole], shuffled: [Pole]) {
       if a.sort_key() == b.sort_key() { identical(a, b) }
     }
   }
-
-  permutation_sorted(
-    in_fixed_order(poles),
-    in_fixed_order(shuffled),
-    (a, b) => a.sort_key() < b.sort_key(),
-  )
 }

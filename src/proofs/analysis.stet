@@ -1,6 +1,7 @@
 // Why the order of the rows changes no family.
 part of analysis
 
+// Whether the density and the families came from these faults, by the steps that the lemmas cover.
 spec fn is_analysis(analysis: Analysis, radius: Radius, min_size: MinSize) -> Bool {
   if analysis.faults.is_empty() or not (poles_of(analysis.faults) returns _) { return false }
   poles = poles_of(analysis.faults)
@@ -22,6 +23,8 @@ proof fn same_families(before: Analysis, after: Analysis, radius: Radius, min_si
   poles = poles_of(before.faults)
   shuffled = poles_of(after.faults)
   moved_together(before.faults, after.faults, poles, shuffled)
+
+  // The density is the same, so each pole is under the same peak.
   density_ignores_order(poles, shuffled, radius)
   density = Density(poles, radius)
   territories = peaks.Territories(density)
@@ -49,19 +52,11 @@ proof fn moved_together(faults: [Fault], moved: [Fault], poles: [Pole], shuffled
 
   claim is_permutation(poles, shuffled)
 
-  prove every row, fault in faults { identical(poles[row_of(fault, faults)], poles[row]) } by {
-    prove identical(faults[row_of(fault, faults)], fault)
-    prove any new_row in 0..moved.size { identical(fault, moved[new_row]) }
-  }
-
-  prove every row, fault in moved { identical(poles[row_of(fault, faults)], shuffled[row]) } by {
-    prove any old_row in 0..faults.size { identical(faults[old_row], fault) }
-    prove identical(faults[row_of(fault, faults)], fault)
-  }
+  prove every row, fault in moved { identical(poles[row_of(fault, faults)], shuffled[row]) }
 
   prove identical(poles, faults.map(fault => poles[row_of(fault, faults)]))
-  prove identical(shuffled, moved.map(fault => poles[row_of(fault, faults)]))
 
+  // Both lists of poles come from one function of the fault.
   permutation_map(faults, moved, fault => poles[row_of(fault, faults)])
 }
 

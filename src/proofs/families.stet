@@ -26,6 +26,7 @@ proof fn copies_under(peak: Int, poles: [Pole], peaks: [Int?], peak_of: fn(Pole)
   }
 }
 
+// If a pole's peak depends only on its direction, shuffling the poles gives the same families.
 pub proof fn grouping_ignores_order(
   poles: [Pole],
   shuffled: [Pole],
@@ -102,20 +103,6 @@ proof fn same_ranks(first: [Family], second: [Family]) {
 
   ranks = first.map(family => family.rank())
   others = second.map(family => family.rank())
-  prove every at in 0..first.size { others.has(ranks[at]) } by {
-    prove any k in 0..second.size {
-      second[k].rank() == first[at].rank() and others[k] == ranks[at]
-    }
-  }
-
-  prove every at in 0..second.size { ranks.has(others[at]) } by {
-    prove any k in 0..first.size {
-      first[k].rank() == second[at].rank() and ranks[k] == others[at]
-    }
-  }
 
   same_members_sorted(ranks, others, (a, b) => a < b)
-  prove every at in 0..first.size { first[at].peak == second[at].peak } by {
-    prove ranks[at] == others[at]
-  }
 }
