@@ -44,19 +44,30 @@ It exits with 1 for a mistake in the survey, 2 for a wrong option or a file that
 
 ## What's proved, and what's tested
 
-Proved, for every run that finishes:
-- The analysis puts every fault that was read in exactly one family, or once among the scattered.
-  No family is smaller than `--min-size`.
-- A family has an average plane exactly when its spread is at most 25°, and angles are only worked
-  out between families that have one. The formulas for the plane and the spread are only tested.
+Proved, for every run that finishes, at any `--radius` and `--min-size`:
+- A table that's accepted gives as many faults as it has rows under its header. Guessing the
+  separator, reading each cell and naming a bad row are only tested.
+- The analysis puts every fault that it's given in exactly one family, or once among the scattered.
+- A family is all the faults in one peak's patch, and every patch with at least `--min-size` faults
+  is a family. None is smaller, and the largest comes first. Finding the patches is only tested.
+- A family's average plane and spread come from its own faults, and it has a plane exactly when that
+  spread is at most 25°. The density comes from all the faults. The three formulas are only tested.
+- Each pair of families with average planes has exactly one angle, worked out from those two planes,
+  and a diffuse family has none. The formula for the angle is only tested.
+- The order of the faults changes neither the density nor any family's number, members, average
+  plane or spread, even in the last digit.
 - Every pole is in the lower hemisphere, and the mesh on which families are found folds opposite
   points into one. Finding a pole's place on that mesh is only tested.
 
 Only tested:
-- That the right families are found: planted ones, across the rim, in noise, in any order of rows
-  and with the survey turned on its side. Random directions still give a false family now and then.
+- That the right families are found: planted ones, in noise and with the survey turned on its side,
+  and on both sides of each limit in NOTES.md. Random directions give a false family now and then.
+- That opposite directions are one pole. On generated surveys and options, steep faults on opposite
+  rims make one vertical family, and reading vertical faults from the other side changes no family.
 - The projection, density, contours and angles, against geometry that's worked out separately.
-- Reading the table, and that the plot and the report show what the analysis found. A script
-  compares the two on 100,000 faults.
+- That the plot and the report show what the analysis found. Tests read the SVG back, and check the
+  shading against its key, each arc against its two poles, and the dots, planes, grid, compass and
+  table of angles. A script compares the plot with the report on 100,000 faults.
 
-Checked at run time: the range of every number in the survey and of every option.
+Checked at run time: that the survey is UTF-8, and the range of every number in it and of every
+option.
