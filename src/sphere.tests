@@ -1,4 +1,3 @@
-import arrays
 import ./samples { Reading, WholeAzimuth, pole }
 
 test "a pole points down, and away from the dip" {
@@ -37,8 +36,8 @@ test "a standard pole is on the same line as the pole" (dip_direction: Azimuth, 
 
 test "a vertical plane has one standard pole, by either strike or either dip direction" {
   for hundredths in 0..36_000 {
-    [strike, right, back, left] =
-      arrays.map([0, 9000, 18_000, 27_000], turn => F64((hundredths + turn) % 36_000) / 100.0)
+    bearings = [0, 9000, 18_000, 27_000].map(turn => F64((hundredths + turn) % 36_000) / 100.0)
+    [strike, right, back, left] = bearings else panic("there are four")
     expected = Plane.from_strike(strike, 90.0).standard_pole()
     expect Plane.from_strike(back, 90.0).standard_pole() == expected
     expect Plane { dip_direction: right, dip: 90.0 }.standard_pole() == expected
