@@ -167,3 +167,11 @@ test "steep faults on opposite rims are one vertical family, at any radius" (
   expect family.average.spread.is_near(F64(90 - dip), 1e-6)
   expect analyze(faults, F64(radius), 2 * half + 1).grouping.families.is_empty()
 }
+
+test "a small family beside a large one doesn't take the large one's outskirts" {
+  var rng = random.new(each(0..3))
+  poles = cluster(edit rng, pole(100, 70), 10.0, 300) + cluster(edit rng, pole(100, 20), 3.0, 15)
+  [_, small] = analysis_of(poles).grouping.families else panic("two were planted")
+  expect has_average_near(small, pole(100, 20))
+  expect small.members.all(member => poles[member].angle_to(pole(100, 20)) < 25.0)
+}
