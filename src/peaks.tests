@@ -1,5 +1,5 @@
 import random
-import ./samples { cluster, evenly_spread, noise, pole, ring }
+import ./samples { Reading, WholeRadius, cluster, evenly_spread, noise, pole, ring }
 
 fn peaks_of(poles: [Pole], radius: F64 = 20.0) -> List<Int?> {
   assign(poles, Density(poles, radius))
@@ -70,6 +70,43 @@ test "a ring isn't chopped up" {
 test "ties don't depend on the order of the poles" {
   poles = List.filled(9, pole(90, 20)) + List.filled(9, pole(270, 20)) + [pole(0, 0), pole(0, 0)]
   expect peaks_of(poles.reversed()) == peaks_of(poles).reversed()
+}
+
+// The node that's reached by always stepping to the highest neighbor.
+fn summit_above(landscape: Landscape, start: Int) -> Int {
+  var node = start
+  loop {
+    around = landscape.mesh.neighbors[node] + [node]
+    highest = around.max_by(it => (landscape.counts[it], it)) else panic("there's the node itself")
+    if highest == node { return node }
+    node = highest
+  }
+}
+
+test "a pole on a peak's slope is that peak's down to its edge, and never another's" (
+  center: Reading,
+  radius: WholeRadius,
+  seed: u64,
+) {
+  set_time_limit(120s)
+
+  // A large cluster, with smaller ones near enough to touch it.
+  var rng = random.new(seed)
+  var poles = cluster(edit rng, center.pole(), F64(radius) / 2.0, 300) + noise(edit rng, 10)
+  for near in cluster(edit rng, center.pole(), 2.0 * F64(radius), 5) {
+    poles.extend(cluster(edit rng, near, F64(radius) / 6.0, rng.between(5, 40)))
+  }
+
+  territories = Territories(Density(poles, F64(radius)))
+  landscape = territories.landscape
+  peaks = landscape.peaks()
+  for probe in poles + evenly_spread(500) {
+    node = landscape.mesh.node_of(probe)
+    summit = summit_above(landscape, node)
+    if not peaks.has(summit) { continue }
+    is_inside = landscape.counts[node] - 1.0 >= landscape.edge_of(summit)
+    expect territories.peak_of(probe) == if is_inside { some(summit) } else { none }
+  }
 }
 
 // The tests below hold the limits to the numbers in NOTES.md.
