@@ -93,9 +93,16 @@ fn Landscape.edge_of(self, peak: Int) -> F64 {
   max(@counts[peak] * edge_share, shifted(@background, edge_errors))
 }
 
-// Returns the peak that owns each node. All the patches grow at once, from the highest ground
-// down, so that two of them meet along the valley between their peaks.
+// Returns the peak that owns each node. The valleys are found first, without regard to edges. A low
+// peak has a low edge, so its patch would otherwise spread over the foot of a higher one.
 fn Landscape.patches(self, peaks: [Int]) -> List<Int?> {
+  slopes = @grow(peaks, (_, _) => true)
+  @grow(peaks, (peak, node) => slopes[node] == peak and @counts[node] >= @edge_of(peak))
+}
+
+// Grows a region around each peak. They all grow at once, from the highest ground down, so that two
+// of them meet along the valley between their peaks.
+fn Landscape.grow(self, peaks: [Int], may_take: fn(Int, Int) -> Bool) -> List<Int?> {
   var owners = List<Int?>.filled(@counts.size, none)
   for peak in peaks { owners[peak] = peak }
 
@@ -103,7 +110,7 @@ fn Landscape.patches(self, peaks: [Int]) -> List<Int?> {
   while frontier.pop((a, b) => @is_higher(a, b)) is some(node) {
     peak = owners[node] else panic("a node is owned before it joins the frontier")
     for neighbor in @mesh.neighbors[node] {
-      if owners[neighbor] is none and @counts[neighbor] >= @edge_of(peak) {
+      if owners[neighbor] is none and may_take(peak, neighbor) {
         owners[neighbor] = peak
         frontier.push(neighbor, (a, b) => @is_higher(a, b))
       }
