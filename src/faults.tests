@@ -79,3 +79,26 @@ test "commas in other places don't hide a header's separator" {
     == [fault("line 2", 100.0, 20.0)]
   expect parse("strike;dip\n10;20\n10,20\n11,21\n12,22\n") fails csv.ParseError { line: 3, .. }
 }
+
+type Separator = Int where 0 <= it < 4
+type FewCells = Int where 1 <= it <= 6
+
+test "the header alone decides the separator" (
+  own: Separator,
+  other: Separator,
+  heading_words: FewCells,
+  note_words: FewCells,
+  readings: List<Reading>,
+) {
+  if own == other { return }
+  separators = [",", ";", "\t", "|"]
+  heading = List.filled_by(heading_words, at => "word{at}").join(separators[other])
+  note = List.filled(note_words, Text("word")).join(separators[other])
+  rows = [["dip_direction", "dip", heading], ["1", "2", note]]
+    + readings.map(it => ["{it.dip_direction}", "{it.dip}", note])
+  table = rows.map(row => row.join(separators[own]) + "\n").join("")
+  expect parse(table).size == readings.size + 1
+
+  foreign = ["1", "2", "3"].join(separators[other]) + "\n"
+  expect parse(table + foreign.repeat(20)) fails csv.ParseError(bad) and bad.line == rows.size + 1
+}
