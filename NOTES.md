@@ -22,8 +22,8 @@
 ## Other rules
 - Column names ignore case, and `dip direction` and `dip-direction` mean `dip_direction`. With both
   a strike and a dip direction, the dip direction is used. Other columns are ignored.
-- Cells may be separated by commas, semicolons, tabs or bars. A number has a decimal point, never
-  a comma, and may end in `°`. A survey with no rows is refused.
+- Cells may be separated by commas, semicolons, tabs or bars, and the header decides which. A number
+  has a decimal point, never a comma, and may end in `°`. A survey with no rows is refused.
 - A fault with no name is called by its line in the file. Names don't have to be unique.
 - Angles are shown in whole degrees, and strikes by the right-hand rule. A dip that rounds to 90°
   is "vertical", with a strike below 180°, and one that rounds to 0° is "horizontal".

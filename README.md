@@ -45,7 +45,7 @@ It exits with 1 for a mistake in the survey, 2 for a wrong option or a file that
 ## What's proved, and what's tested
 
 Proved, for every run that finishes, at any `--radius` and `--min-size`:
-- A table that's accepted gives as many faults as it has rows under its header. Guessing the
+- A table that's accepted gives as many faults as it has rows under its header. Choosing the
   separator, reading each cell and naming a bad row are only tested.
 - The analysis puts every fault that it's given in exactly one family, or once among the scattered.
 - A family is all the faults in one peak's patch, and every patch with at least `--min-size` faults

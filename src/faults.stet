@@ -27,15 +27,15 @@ pub fn parse(text: Str) -> List<Fault> {
 
   // No row is skipped: there's a fault for each one after the header.
   claim if succeeds {
-    result.size == rows_in(csv.without_bom(text, true), csv.guess_separator(text)) - 1
+    result.size == rows_in(csv.without_bom(text, true), separator_of(text)) - 1
   }
 
-  separator = csv.guess_separator(text)
+  separator = separator_of(text)
   spec body = csv.without_bom(text, true)
   var rows = csv.named_reader(text, separator)
   proof csv.table_splits_at_first_record(rows.names, body, separator)
-  rows.rename_columns(name => name.trim().lower_ascii().replace(" ", "_").replace("-", "_"))
-  if not rows.names.has("strike") and not rows.names.has("dip_direction") {
+  rows.rename_columns(name => column_name(name))
+  if not has_direction(rows.names) {
     fail BadSurvey { line: rows.line, problem: :no_direction_column }
   }
 
@@ -52,6 +52,26 @@ pub fn parse(text: Str) -> List<Fault> {
 
   if faults.is_empty() { fail BadSurvey { line: rows.line, problem: :no_faults } }
   faults
+}
+
+const separators: List<csv.Separator> = [',', ';', '\t', '|']
+
+// If no separator gives a survey's header, the table is refused, and a guess serves to say why.
+fn separator_of(text: Str) -> csv.Separator {
+  separators.first_where(it => has_header(text, it)) else csv.guess_separator(text)
+}
+
+fn has_header(text: Str, separator: csv.Separator) -> Bool {
+  var rows = csv.reader(text, separator)
+  _ = rows.next() catch _ { return false }
+  names = rows.row.map(heading => column_name(heading))
+  names.has("dip") and has_direction(names)
+}
+
+fn has_direction(names: [Text]) -> Bool { names.has("strike") or names.has("dip_direction") }
+
+fn column_name(heading: Str) -> Text {
+  heading.trim().lower_ascii().replace(" ", "_").replace("-", "_")
 }
 
 // Blank lines aren't rows.

@@ -77,6 +77,7 @@ fn rows_or_blanks(readings: [Reading?]) -> List<Text> {
 test "commas in other places don't hide a header's separator" {
   expect parse("strike;dip;site, zone, region, country\n10;20;Wonji, East Shewa, Oromia, ET\n")
     == [fault("line 2", 100.0, 20.0)]
+  expect parse("strike;dip;slip, dip, rake\n10;20;x\n") == [fault("line 2", 100.0, 20.0)]
   expect parse("strike;dip\n10;20\n10,20\n11,21\n12,22\n") fails csv.ParseError { line: 3, .. }
 }
 
