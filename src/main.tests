@@ -133,3 +133,11 @@ test "the radius that's asked for finds the families, and is the one in the key"
       and svg.contains(">12 faults: 2 families, 3 scattered.")
   })
 }
+
+test "a survey that comes by standard input isn't overwritten" with scenarios {
+  with_tool(() => {
+    expect run_command("-o in.csv", input: survey)
+      == refusal(3, "--out would overwrite the measurements")
+    expect read_file("in.csv") == survey
+  })
+}
