@@ -1,5 +1,5 @@
 // These tests run the real main on a simulated machine.
-import server/scenarios { CommandResult, read_file, run_command, start_command }
+import server/scenarios { CommandResult, read_file, run_command, start_command, write_file }
 
 const survey = """
   name,strike,dip
@@ -139,5 +139,25 @@ test "a survey that comes by standard input isn't overwritten" with scenarios {
     expect run_command("-o in.csv", input: survey)
       == refusal(3, "--out would overwrite the measurements")
     expect read_file("in.csv") == survey
+  })
+}
+
+test "--out replaces anything but a survey, wherever the input came from" with scenarios {
+  source = each("in.csv", "")
+  format = each("svg", "text")
+  (before, is_survey) = each(
+    (Text(survey), true),
+    (survey.replace(",", each(";", "\t", "|")), true),
+    ("\u{feff}\r\nDip Direction,Dip\r\nunfinished", true),
+    (Text(expected_report), false),
+    ("<svg xmlns=\"http://www.w3.org/2000/svg\"/>", false),
+    ("", false),
+  )
+  with_tool(() => {
+    write_file("out", before)
+    printed = run_command("{source} --format {format}", input: survey).stdout
+    saving = run_command("{source} --format {format} -o out", input: survey)
+    expect saving.exit_code == if is_survey { 3 } else { 0 }
+    expect read_file("out") == if is_survey { before } else { printed }
   })
 }
