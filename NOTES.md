@@ -37,4 +37,5 @@
   1.5 standard errors of the median. Where two families touch, the valley divides them.
 - The net has arcs between the four largest families with average planes. The legend has the
   angles between eight, and eight lines of scattered faults, and says when the report has more.
-- `--out` replaces its file all at once, and refuses to replace the FILE that was read.
+- `--out` replaces its file all at once, and refuses to replace a survey: any file that starts with
+  a survey's header, or that it can't read to find out.

@@ -61,6 +61,8 @@ fn separator_of(text: Str) -> csv.Separator {
   separators.first_where(it => has_header(text, it)) else csv.guess_separator(text)
 }
 
+pub fn starts_with_header(text: Str) -> Bool { separators.any(it => has_header(text, it)) }
+
 fn has_header(text: Str, separator: csv.Separator) -> Bool {
   var rows = csv.reader(text, separator)
   _ = rows.next() catch _ { return false }

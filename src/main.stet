@@ -39,8 +39,19 @@ fn read_survey(file: Path?) -> List<Fault> {
   }
 }
 
-fn write_output(output: Str, out: Path?, survey: Path?) {
-  if out is some(to) and survey is some(from) and io.is_same_file(from, to) {
+const max_header_bytes = 1 << 20
+
+// A pipe doesn't say which file it came from, so a survey is known by its header.
+fn holds_survey(path: Path) -> Bool {
+  stat = io.stat(path) else return false
+  if stat.kind is not :file { return false }
+  var reader = io.reader(path)
+  _ = reader.fill(max_header_bytes)
+  faults.starts_with_header(reader.buffered().utf8_lossy())
+}
+
+fn write_output(output: Str, out: Path?) {
+  if out is some(path) and holds_survey(path) {
     fail Failure.write_failed("--out would overwrite the measurements")
   }
 
@@ -55,9 +66,7 @@ fn run(options: Options) {
     :text => report.write(findings)
   }
 
-  write_output(output, options.out?.path(), options.file?.path()) catch io.Error(e) {
-    fail Failure.write_failed("{e}")
-  }
+  write_output(output, options.out?.path()) catch io.Error(e) { fail Failure.write_failed("{e}") }
 }
 
 fn report_error(exit_code: u8, message: Str) -> u8 {

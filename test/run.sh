@@ -10,3 +10,15 @@ code=0
 "$PROGRAM" missing.csv 2> error.txt || code=$?
 test "$code" = 2
 grep -qF 'no such file or folder' error.txt
+
+cp steep.csv kept.csv
+code=0
+"$PROGRAM" --out steep.csv < steep.csv 2> error.txt || code=$?
+test "$code" = 3
+cmp steep.csv kept.csv
+
+# Looking for a survey in --out mustn't get in the way of a stream.
+"$PROGRAM" --format text --out /dev/stdout < steep.csv | cmp - report.txt
+"$PROGRAM" --format text --out /dev/stdout < steep.csv > printed.txt
+"$PROGRAM" --format text --out /dev/stdout < steep.csv >> printed.txt
+cat report.txt report.txt | cmp - printed.txt
