@@ -103,3 +103,11 @@ test "the header alone decides the separator" (
   foreign = ["1", "2", "3"].join(separators[other]) + "\n"
   expect parse(table + foreign.repeat(20)) fails csv.ParseError(bad) and bad.line == rows.size + 1
 }
+
+test "ditto marks don't swallow a measurement" {
+  text = each(
+    "name,strike,dip\nWonji,10,80\n\",12,82\n\",14,84\n",
+    "strike,dip,notes\n10,80,fresh\n12,82,\"\n14,84,\"\n",
+  )
+  expect parse(text) fails BadSurvey { line: 3, .. }
+}
