@@ -111,3 +111,36 @@ test "ditto marks don't swallow a measurement" {
   )
   expect parse(text) fails BadSurvey { line: 3, .. }
 }
+
+table Note | cell: Str                             | is_sound: Bool {
+  plain    | "fresh"                               | true
+  quoted   | "\"fresh, open\""                     | true
+  wrapped  | "\"fresh,\nopen, wet, red,\r\n2, 5\"" | true
+  ditto    | "\""                                  | false
+  opened   | "\"fresh"                             | false
+  closed   | "5\""                                 | false
+}
+
+data NotedRow { before: Note, reading: Reading, after: Note }
+
+test "whatever its notes, a table gives every measurement or is refused" (rows: List<NotedRow>) {
+  separator = each(",", ";")
+  newline = each("\n", "\r\n")
+
+  // Each run of rows is a table, since one stray quote is enough to have a long one refused.
+  for start in 0..rows.size {
+    for end in start + 1..=min(start + 4, rows.size) {
+      written = rows[start..end]
+      lines = written.map(
+        it => "{it.before.cell},{it.reading.dip_direction},{it.reading.dip},{it.after.cell}"
+      )
+      text = "name,dip_direction,dip,notes{newline}{lines.join(newline)}".replace(",", separator)
+      faults = parse(text) catch _ {
+        expect written.any(it => not it.before.is_sound or not it.after.is_sound)
+        continue
+      }
+
+      expect faults.map(it => it.plane.dip) == written.map(it => F64(it.reading.dip))
+    }
+  }
+}
