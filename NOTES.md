@@ -24,6 +24,8 @@
   a strike and a dip direction, the dip direction is used. Other columns are ignored.
 - Cells may be separated by commas, semicolons, tabs or bars, and the header decides which. A number
   has a decimal point, never a comma, and may end in `°`. A survey with no rows is refused.
+- A quoted cell may have several lines, but not one that reads as a row with a dip. That's what
+  ditto marks (`"`) make of the rows between them, so it's refused.
 - A fault with no name is called by its line in the file. Names don't have to be unique.
 - Angles are shown in whole degrees, and strikes by the right-hand rule. A dip that rounds to 90°
   is "vertical", with a strike below 180°, and one that rounds to 0° is "horizontal".

@@ -11,6 +11,7 @@ pub table Problem     | message: Str {
   bad_strike          | "the strike has to be a number from 0 to 360"
   bad_dip_direction   | "the dip direction has to be a number from 0 to 360"
   bad_dip             | "the dip has to be a number from 0 to 90"
+  row_in_quotes       | "a quote here runs on over another measurement, as ditto marks do"
   no_faults           | "there are no measurements"
 }
 
@@ -46,6 +47,7 @@ pub fn parse(text: Str) -> List<Fault> {
     invariant faults.size + rows_in(rows.remaining(), separator)
       == max(rows_in(body, separator) - 1, 0)
 
+    if hides_a_row(rows, separator) { fail BadSurvey { line: rows.line, problem: :row_in_quotes } }
     plane = plane_in(rows) catch problem { fail BadSurvey { line: rows.line, problem } }
     faults.push(Fault { name: name_in(rows), plane })
   }
@@ -79,6 +81,23 @@ fn column_name(heading: Str) -> Text {
 // Blank lines aren't rows.
 spec fn rows_in(text: [u8], separator: u8) -> Int { csv.table_of(text, separator).size }
 
+// Two stray quotes in a column make one cell of all that's between them. Unlike a note of several
+// lines, that cell has a line which is as wide as the table, with a number under the dip.
+fn hides_a_row(row: csv.Reader, separator: csv.Separator) -> Bool {
+  for column, cell in row.row {
+    if not cell.has('\n') { continue }
+    gap = "{Char(separator)}"
+    in_place = gap.repeat(column) + cell + gap.repeat(row.row.size - 1 - column)
+    dip_column = row.names.find("dip") else panic("the header was checked")
+    for line in in_place.lines() {
+      cells = line.split(separator).list()
+      if cells.size == row.row.size and degrees_of(cells[dip_column]) is not none { return true }
+    }
+  }
+
+  false
+}
+
 // A dip direction wins over a strike, since it doesn't depend on the right-hand rule.
 fn plane_in(row: csv.Reader) -> Plane {
   dip = dip_in(row) else fail Problem.bad_dip
@@ -95,10 +114,9 @@ fn dip_in(row: csv.Reader) -> Dip? { Dip.of(try degrees_in(row, "dip")) }
 
 fn azimuth_in(row: csv.Reader, column: Str) -> Azimuth? { Azimuth.of(try degrees_in(row, column)) }
 
-fn degrees_in(row: csv.Reader, column: Str) -> F64? {
-  cell = try row.get(column)
-  cell.trim().trim_suffix("°").to_float()
-}
+fn degrees_in(row: csv.Reader, column: Str) -> F64? { degrees_of(try row.get(column)) }
+
+fn degrees_of(cell: Str) -> F64? { cell.trim().trim_suffix("°").to_float() }
 
 fn name_in(row: csv.Reader) -> Text {
   if row.get("name") is some(name) and not name.is_blank() { return name.trim() }
