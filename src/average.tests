@@ -46,3 +46,10 @@ test "no direction fits better than the best fit" (first: Reading, rest: List<Re
     for dip in 0..=90 by 10 { expect least <= misfit(pole(direction, dip), poles) + 1e-9 }
   }
 }
+
+test "vertical faults whose strikes are 50 degrees apart have an average, wherever north is" {
+  for direction in 0..180 {
+    poles = [pole(direction, 90), pole(direction + 50, 90)]
+    expect is_centered_on(poles, pole(direction + 25, 90))
+  }
+}
