@@ -1,4 +1,5 @@
-import ./samples { Reading, pole }
+import vectors { vec3 }
+import ./samples { Reading, WholeAzimuth, pole }
 
 fn is_centered_on(poles: [Pole], expected: Pole) -> Bool {
   Average.of(poles).pole is some(average) and average.angle_to(expected) < 1e-6
@@ -52,4 +53,25 @@ test "vertical faults whose strikes are 50 degrees apart have an average, wherev
     poles = [pole(direction, 90), pole(direction + 50, 90)]
     expect is_centered_on(poles, pole(direction + 25, 90))
   }
+}
+
+type Corners = Int where 2 <= it <= 40
+
+// Poles that are evenly spaced around a center, and all this many degrees from it.
+fn cone(center: Pole, degrees: F64, corners: Corners, turn: F64) -> List<Pole> {
+  across = center.unit.cross(vec3(1.0, 2.0, 3.0)).normalize() else panic("no reading is along that")
+  List.filled_by(corners, corner => {
+    around = (turn + 360.0 * F64(corner) / F64(corners)).to_radians()
+    outward = across.scale(around.cos()) + center.unit.cross(across).scale(around.sin())
+    Pole.along(center.unit + outward.scale(degrees.to_radians().tan()))
+  })
+}
+
+test "a spread of 25 degrees has an average and any more has none, however it's turned" (
+  center: Reading,
+  corners: Corners,
+  turn: WholeAzimuth,
+) {
+  expect is_centered_on(cone(center.pole(), 25.0, corners, F64(turn)), center.pole())
+  expect Average.of(cone(center.pole(), 25.000001, corners, F64(turn))).pole is none
 }
