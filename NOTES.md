@@ -6,8 +6,8 @@
 - **What is a family?** SPEC.md gives no method. Here it's a peak of the density that the plot
   shades, so the number of families comes from the data.
 - **How diffuse is too diffuse?** Here, a spread of more than 25° about the best direction. That's
-  roughly a fan of vertical faults whose strikes cover a right angle. At exactly 25°, rounding
-  decides, but the same way for any order of rows, and either side of a vertical fault.
+  roughly a fan of vertical faults whose strikes cover a right angle. It's judged before it's
+  rounded to whole degrees, so a family shown with 25° may have a plane or not.
 
 ## Rules that must always hold
 1. Every fault that I measured is in exactly one family, or is listed as scattered.

@@ -33,10 +33,11 @@ pub proof fn average_ignores_order(poles: [Pole], shuffled: [Pole]) {
   order_is_fixed(poles, shuffled)
 }
 
+// It's rounded, or the floats' errors would decide whether a spread of exactly 25° is too diffuse.
 fn spread_around(center: Pole, poles: [Pole]) -> F64 {
   var total = 0.0
   for pole in poles { total += pole.angle_to(center).powi(2) }
-  (total / F64(poles.size)).sqrt()
+  (total / F64(poles.size)).sqrt().round_to(8)
 }
 
 // A symmetric 3 by 3 matrix, by its rows.
