@@ -3,8 +3,15 @@
 ## Open questions
 - **Is a fault's "compass direction" its strike or its dip direction?** The two are 90° apart, and
   the numbers can't tell which was meant. So the file's header has to say, and either is accepted.
+- **Should a strike be trusted beside a column that isn't understood?** Here it is: a `dip_dir` of
+  `W` is ignored, and the right-hand rule may make that fault dip east. The alternative is to read
+  compass letters, or refuse such a table.
 - **What is a family?** SPEC.md gives no method. Here it's a peak of the density that the plot
-  shades, so the number of families comes from the data.
+  shades, so the number of families comes from the data. A small cluster on the flank of a much
+  larger one has no peak of its own, so it's scattered until a smaller `--radius` shows it.
+- **Should a peak have to be higher at a small `--radius`?** Here the bar is the same at any radius.
+  Surveys of random directions get a false family about 1 time in 20 at 20°, 1 in 5 at 10°, and 1 in
+  2 at 5° with 300 faults or more. A higher bar would stop that, and lose small real families.
 - **How diffuse is too diffuse?** Here, a spread of more than 25° about the best direction. That's
   roughly a fan of vertical faults whose strikes cover a right angle. It's judged before it's
   rounded to whole degrees, so a family shown with 25° may have a plane or not.
@@ -21,7 +28,8 @@
 
 ## Other rules
 - Column names ignore case, and `dip direction` and `dip-direction` mean `dip_direction`. With both
-  a strike and a dip direction, the dip direction is used. Other columns are ignored.
+  a strike and a dip direction, the dip direction is used. Other columns are ignored, but no two may
+  have the same name.
 - Cells may be separated by commas, semicolons, tabs or bars, and the header decides which. A number
   has a decimal point, never a comma, and may end in `°`. A survey with no rows is refused.
 - A quoted cell may have several lines, but not one that reads as a row with a dip. That's what
@@ -36,8 +44,9 @@
   higher peak. Both must also be under three quarters of its height. So a fault by itself makes
   no family, whatever `--min-size` says.
 - A family ends where the density of the other poles falls to a tenth of its peak, or to within
-  1.5 standard errors of the median. Where two families touch, the valley divides them.
+  1.5 standard errors of the median. No family reaches past the valley between it and another.
 - The net has arcs between the four largest families with average planes. The legend has the
   angles between eight, and eight lines of scattered faults, and says when the report has more.
+- A title or a scattered fault's name that's too long for the page is cut off at its edge.
 - `--out` replaces its file all at once, and refuses to replace a survey: any file that starts with
   a survey's header, or that it can't read to find out.

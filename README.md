@@ -29,15 +29,17 @@ A survey is a CSV table, from a file or standard input. It has a `dip` from 0 to
 | `--min-size N` | Sets the fewest faults that make a family (5 by default) |
 
 It exits with 1 for a mistake in the survey, 2 for a wrong option or a file that can't be read, and
-3 if the output can't be written. A plot of a million faults takes about 25 s on four cores.
+3 if the output can't be written or would replace a survey. A plot of a million faults takes
+10 to 25 s on four cores.
 
 ## How it works
 
 - **Density** counts the poles in a circle on the sphere, with the nearest counting most. It's
   shaded in multiples of an even spread.
-- **A family** is the patch around a peak of the density that's too prominent to be likely by
-  chance. Poles outside every patch are scattered. Two clusters can merge if they're less than
-  about two radii apart and have few faults, so try a smaller `--radius` if a family looks double.
+- **A family** is the patch around a prominent peak of the density. Poles outside every patch are
+  scattered. Two clusters can merge if they're less than about two radii apart and have few faults,
+  and a large one can hide a small one on its flank. A smaller `--radius` separates them, but at 10°
+  or less chance alone often makes a small family.
 - **The average plane** comes from the main eigenvector of the family's orientation tensor. The
   *spread* is the root mean square of the poles' angles to it. Over 25°, there's no average plane.
 - **The angle** between two planes is the acute one.
@@ -45,8 +47,9 @@ It exits with 1 for a mistake in the survey, 2 for a wrong option or a file that
 ## What's proved, and what's tested
 
 Proved, for every run that finishes, at any `--radius` and `--min-size`:
-- A table that's accepted gives as many faults as it has rows under its header. Choosing the
-  separator, reading each cell and naming a bad row are only tested.
+- A table that's accepted gives as many faults as it has CSV rows under its header. Choosing the
+  separator, reading each cell, naming a bad row and refusing a measurement that stray quotes have
+  swallowed are only tested.
 - The analysis puts every fault that it's given in exactly one family, or once among the scattered.
 - A family is all the faults in one peak's patch, and every patch with at least `--min-size` faults
   is a family. None is smaller, and the largest comes first. Finding the patches is only tested.
@@ -61,13 +64,15 @@ Proved, for every run that finishes, at any `--radius` and `--min-size`:
 
 Only tested:
 - That the right families are found: planted ones, in noise and with the survey turned on its side,
-  and on both sides of each limit in NOTES.md. Random directions give a false family now and then.
+  and on both sides of each limit in NOTES.md. A fault on one peak's slope is never another's.
+  NOTES.md says how often random directions give a false family.
 - That opposite directions are one pole. On generated surveys and options, steep faults on opposite
   rims make one vertical family, and reading vertical faults from the other side changes no family.
 - The projection, density, contours and angles, against geometry that's worked out separately.
 - That the plot and the report show what the analysis found. Tests read the SVG back, and check the
   shading against its key, each arc against its two poles, and the dots, planes, grid, compass and
   table of angles. A script compares the plot with the report on 100,000 faults.
+- That `--out` never replaces a survey.
 
 Checked at run time: that the survey is UTF-8, and the range of every number in it and of every
 option.
