@@ -161,3 +161,75 @@ test "--out replaces anything but a survey, wherever the input came from" with s
     expect read_file("out") == if is_survey { before } else { printed }
   })
 }
+
+test "a fault dips to the side that's written, from either end of its strike" with scenarios {
+  input = "strike,dip,dip_dir\n10,60,W\n192,62,W\n8,58,W\n191,61,W\n9,59,W\n"
+  report = """
+    5 faults: 1 family, 0 scattered
+
+    F1: 5 faults, spread 2°, average strike 190°, dip 60° W
+      line 2: strike 190°, dip 60° W
+      line 3: strike 192°, dip 62° WNW
+      line 4: strike 188°, dip 58° W
+      line 5: strike 191°, dip 61° W
+      line 6: strike 189°, dip 59° W
+
+    """
+  with_tool(() => {
+    expect run_command("--format text", input: input) == CommandResult { stdout: report }
+  })
+}
+
+test "numbers, compass points and empty cells can share a column" with scenarios {
+  input =
+    "Strike,Dip,Dip Dir\n10,60,280\n40,50,n\n190,70, ESE \n350,45,W\n20,30,N\n100,90,\n15,0,\n"
+  report = """
+    7 faults: 0 families, 7 scattered
+
+    Scattered
+      line 2: strike 190°, dip 60° W
+      line 3: strike 220°, dip 50° NW
+      line 4: strike 010°, dip 70° E
+      line 5: strike 170°, dip 45° W
+      line 6: strike 200°, dip 30° WNW
+      line 7: strike 100°, vertical
+      line 8: horizontal
+
+    """
+  with_tool(() => {
+    expect run_command("--format text --min-size 8", input: input)
+      == CommandResult { stdout: report }
+  })
+}
+
+test "an azimuth is read in place of a quadrant" with scenarios {
+  input = "strike,dip_quadrant,dip,dip-azimuth\n10,E,60,285\n"
+  report = "1 fault: 0 families, 1 scattered\n\nScattered\n  line 2: strike 195°, dip 60° WNW\n"
+  with_tool(() => {
+    expect run_command("--format text", input: input) == CommandResult { stdout: report }
+  })
+}
+
+test "a row whose side can't be told is refused, with its line and the reason" with scenarios {
+  (input, message) = each(
+    (
+      "strike,dip,dip_direction\n10,60,E\n19,60,S\n",
+      "the compass point is less than 20° from the strike, so it chooses no side",
+    ),
+    (
+      "strike,dip,dip_side\n10,90,\n10,89,\n",
+      "the dip direction can be empty only where the dip is 0 or 90",
+    ),
+    (
+      "dipdir,dip\n280,60\nW,60\n",
+      "a compass point or an empty dip direction needs a strike from 0 to 360",
+    ),
+    (
+      "strike,dip,dip_dir\n10,60,W\n10,60,west\n",
+      "the dip direction has to be a number from 0 to 360, or a compass point such as NW",
+    ),
+  )
+  with_tool(() => {
+    expect run_command("--format text", input: input) == refusal(1, "line 3: {message}")
+  })
+}
