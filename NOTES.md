@@ -3,9 +3,6 @@
 ## Open questions
 - **Is a fault's "compass direction" its strike or its dip direction?** The two are 90° apart, and
   the numbers can't tell which was meant. So the file's header has to say, and either is accepted.
-- **Should a strike be trusted beside a column that isn't understood?** Here it is: a `dip_dir` of
-  `W` is ignored, and the right-hand rule may make that fault dip east. The alternative is to read
-  compass letters, or refuse such a table.
 - **What is a family?** SPEC.md gives no method. Here it's a peak of the density that the plot
   shades, so the number of families comes from the data. A small cluster on the flank of a much
   larger one has no peak of its own, so it's scattered until a smaller `--radius` shows it.
@@ -25,11 +22,16 @@
 5. Density is measured on the sphere, so a cluster is as dense at the rim as at the center.
 6. The order of my rows doesn't change the families, or their numbers, planes and spreads.
 7. A row that can't be read stops the run and is named. It's never skipped or guessed at.
+8. A fault never dips away from the side that I wrote in the column that's read. If that side can't
+   be told, the run stops and names the row.
+9. With a compass point, it makes no difference which end of the strike I wrote.
+10. Saving with `--out` never replaces a survey, under any of the headers that are read.
 
 ## Other rules
-- Column names ignore case, and `dip direction` and `dip-direction` mean `dip_direction`. With both
-  a strike and a dip direction, the dip direction is used. Other columns are ignored, but no two may
-  have the same name.
+- Column names ignore case, and `dip direction` and `dip-direction` mean `dip_direction`. No two
+  columns may have the same name.
+- A compass point that's less than 20° from the strike is refused even where the dip is 0° or 90°.
+  A dip direction's cell that has only spaces is empty.
 - Cells may be separated by commas, semicolons, tabs or bars, and the header decides which. A number
   has a decimal point, never a comma, and may end in `°`. A survey with no rows is refused.
 - A quoted cell may have several lines, but not one that reads as a row with a dip. That's what

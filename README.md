@@ -13,12 +13,26 @@ cluster, each family's average plane and the angles between those planes.
 Both examples are made up. The rift has a steep family on opposite rims, and the caldera has a ring
 of faults that's too diffuse for an average plane. In a browser, point at a pole to see its name.
 
-A survey is a CSV table, from a file or standard input. It has a `dip` from 0 to 90, either a
-`strike` (right-hand rule) or a `dip_direction` from 0 to 360, and optionally a `name`.
+A survey is a CSV table, from a file or standard input. It has a `dip` from 0 to 90, a `strike` from
+0 to 360 or a dip direction or both, and optionally a `name`.
 
-    name,strike,dip
-    R001,012,85
-    R002,195,88
+    name,strike,dip,dip_dir
+    R001,012,85,E
+    R002,015,88,W
+
+The dip direction's column may be named `dip_direction`, `dip_dir`, `dipdir`, `dip_azimuth`,
+`dip_quadrant` or `dip_side`. If there are several, only the earliest in that list is read.
+**Any other column is ignored, and with no dip direction's column the right-hand rule holds:** a
+fault dips to the right of its strike. So if your sides are under another heading, rename it.
+
+| A dip direction's cell | What it means |
+|-|-|
+| A number from 0 to 360 | The dip direction, whatever the strike says |
+| One of the sixteen compass points (N, NNE, NE and so on), in either case | The side: the strike plus or minus 90°, whichever is nearer. The point has to be at least 20° from both ends of the strike |
+| Empty | The right-hand rule, and only where the dip is exactly 0 or 90 |
+
+These can be mixed in one column. A point or an empty cell needs a strike in its row. Any other row
+stops the run, with its line and what's wrong.
 
 | Option | What it does |
 |-|-|

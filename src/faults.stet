@@ -1,6 +1,6 @@
 // Reads a survey: a table with a header, and then a row for each fault.
 import csv
-import ./sphere { Azimuth, Dip, Plane }
+import ./sphere { Azimuth, Dip, Plane, compass_points }
 
 pub data Fault { name: Text, plane: Plane }
 
@@ -9,7 +9,10 @@ pub table Problem     | message: Str {
   no_direction_column | "the header needs a column named strike or dip_direction"
   no_dip_column       | "the header needs a column named dip"
   bad_strike          | "the strike has to be a number from 0 to 360"
-  bad_dip_direction   | "the dip direction has to be a number from 0 to 360"
+  bad_dip_direction   | "the dip direction has to be a number from 0 to 360, or a compass point such as NW"
+  empty_dip_direction | "the dip direction can be empty only where the dip is 0 or 90"
+  side_without_strike | "a compass point or an empty dip direction needs a strike from 0 to 360"
+  side_along_strike   | "the compass point is less than 20° from the strike, so it chooses no side"
   bad_dip             | "the dip has to be a number from 0 to 90"
   row_in_quotes       | "a quote here runs on over another measurement, as ditto marks do"
   no_faults           | "there are no measurements"
@@ -72,7 +75,14 @@ fn has_header(text: Str, separator: csv.Separator) -> Bool {
   names.has("dip") and has_direction(names)
 }
 
-fn has_direction(names: [Text]) -> Bool { names.has("strike") or names.has("dip_direction") }
+// If a header has several of these, the earliest in this list is read.
+const dip_direction_names: List<Text> = [
+  "dip_direction", "dip_dir", "dipdir", "dip_azimuth", "dip_quadrant", "dip_side",
+]
+
+fn has_direction(names: [Text]) -> Bool {
+  names.has("strike") or dip_direction_names.any(name => names.has(name))
+}
 
 fn column_name(heading: Str) -> Text {
   heading.trim().lower_ascii().replace(" ", "_").replace("-", "_")
@@ -98,16 +108,31 @@ fn hides_a_row(row: csv.Reader, separator: csv.Separator) -> Bool {
   false
 }
 
-// A dip direction wins over a strike, since it doesn't depend on the right-hand rule.
 fn plane_in(row: csv.Reader) -> Plane {
   dip = dip_in(row) else fail Problem.bad_dip
-  if row.names.has("dip_direction") {
-    dip_direction = azimuth_in(row, "dip_direction") else fail Problem.bad_dip_direction
-    return Plane { dip_direction, dip }
+  strike = azimuth_in(row, "strike")
+  for name in dip_direction_names {
+    if row.get(name) is some(cell) { return plane_by_dip_direction(cell.trim(), strike, dip) }
   }
 
-  strike = azimuth_in(row, "strike") else fail Problem.bad_strike
-  Plane.from_strike(strike, dip)
+  Plane.from_strike(strike else fail Problem.bad_strike, dip)
+}
+
+// A number wins over the strike, since it doesn't depend on the right-hand rule.
+fn plane_by_dip_direction(cell: Str, strike: Azimuth?, dip: Dip) -> Plane {
+  if degrees_of(cell) is some(degrees) {
+    return Plane { dip_direction: Azimuth.of(degrees) else fail Problem.bad_dip_direction, dip }
+  }
+
+  if cell.is_empty() {
+    if dip != 0.0 and dip != 90.0 { fail Problem.empty_dip_direction }
+    return Plane.from_strike(strike else fail Problem.side_without_strike, dip)
+  }
+
+  point = compass_points.find_where(it => it.equals_no_case_ascii(cell))
+    else fail Problem.bad_dip_direction
+  Plane.toward(22.5 * F64(point), strike else fail Problem.side_without_strike, dip)
+    else fail Problem.side_along_strike
 }
 
 fn dip_in(row: csv.Reader) -> Dip? { Dip.of(try degrees_in(row, "dip")) }

@@ -62,7 +62,7 @@ test "the first bad row is named, wherever it is" (before: List<Reading?>, after
     ("10;20;60,5", Problem.bad_dip),
     (";;", Problem.bad_dip),
     ("10;20,5;60", Problem.bad_dip_direction),
-    ("10;;60", Problem.bad_dip_direction),  // The strike doesn't stand in for it.
+    ("10;;60", Problem.empty_dip_direction),  // The strike doesn't stand in for it.
   )
   lines =
     ["strike;dip_direction;dip"] + rows_or_blanks(before) + [Text(row)] + rows_or_blanks(after)

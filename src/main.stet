@@ -11,6 +11,7 @@ import ./report
 
 // Plots a survey of faults on a stereonet, and finds its families. FILE, or standard input, is a
 // CSV table with the columns strike (right-hand rule) or dip_direction, dip, and optionally name.
+// A dip direction is a number, or a compass point for the side that the fault dips to.
 data Options {
   file: cli.File?,
   out: cli.File?,                    // save to this file instead of printing

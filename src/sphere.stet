@@ -4,6 +4,12 @@ import vectors { Vec3, vec3 }
 pub type Azimuth = F64 where 0.0 <= it <= 360.0  // clockwise from north
 pub type Dip = F64 where 0.0 <= it <= 90.0       // down from the horizontal
 
+// Clockwise from north, 22.5° apart.
+pub const compass_points: List<Text> = [
+  "N", "NNE", "NE", "ENE", "E", "ESE", "SE", "SSE", "S", "SSW", "SW", "WSW", "W", "WNW", "NW",
+  "NNW",
+]
+
 pub data Plane { dip_direction: Azimuth, dip: Dip }
 
 // The line perpendicular to a plane. It's kept as a unit vector along its lower half.
@@ -13,6 +19,23 @@ pub type Pole { pub readonly unit: Vec3<F64> }
 // By the right-hand rule, a plane dips to the right of someone who faces along its strike.
 pub fn Plane.from_strike(strike: Azimuth, dip: Dip) -> Plane {
   Plane { dip_direction: (strike + 90.0).floor_mod(360.0), dip }
+}
+
+// Of the two planes with this strike and dip, returns the one that dips toward `side`. A side
+// that's less than 20° from either end of the strike chooses neither.
+pub fn Plane.toward(side: Azimuth, strike: Azimuth, dip: Dip) -> Plane? {
+  eastern_end = strike.floor_mod(180.0)
+  turn = (side - eastern_end).floor_mod(360.0)
+  to_dip = if 20.0 <= turn <= 160.0 {
+    90.0
+  } else if 200.0 <= turn <= 340.0 {
+    270.0
+  } else {
+    return none
+  }
+
+  // Rounding makes both ends agree, since as floats, 190.1 - 180 isn't 10.1.
+  Plane { dip_direction: (eastern_end + to_dip).floor_mod(360.0).round_to(10), dip }
 }
 
 // A pole leans away from the direction in which its plane dips.

@@ -1,11 +1,6 @@
 // The words and numbers that the plot and the report share.
 import ./families { Grouping }
-import ./sphere { Plane }
-
-const compass_points: List<Text> = [
-  "N", "NNE", "NE", "ENE", "E", "ESE", "SE", "SSE", "S", "SSW", "SW", "WSW", "W", "WNW", "NW",
-  "NNW",
-]
+import ./sphere { Plane, compass_points }
 
 pub fn family_name(position: Int) -> Text { "F{position + 1}" }
 
