@@ -243,3 +243,13 @@ test "--out never replaces a survey, whatever heading its dip direction has" wit
     expect read_file("out") == before
   })
 }
+
+test "two columns of notes are ignored, but two dip directions are refused" with scenarios {
+  report = "1 fault: 0 families, 1 scattered\n\nScattered\n  line 2: strike 010°, dip 60° E\n"
+  with_tool(() => {
+    expect run_command("--format text", input: "strike,dip,notes,notes\n10,60,a,b\n")
+      == CommandResult { stdout: report }
+    expect run_command("--format text", input: "strike,dip,dip_dir,Dip Dir\n10,60,W,E\n")
+      == refusal(1, "line 1: two columns have the same name")
+  })
+}
