@@ -266,3 +266,40 @@ test "any other heading is ignored, and the right-hand rule holds" {
   expect parse("strike,dip,{each("side", "dip_dir.", "azimuth")}\n10,60,W")
     == [fault("line 2", 100.0, 60.0)]
 }
+
+table Ignored | heading: Str {
+  notes       | "notes"
+  respelled   | " Notes"
+  site        | "site"
+  near_miss   | "dips"
+  unnamed     | ""
+}
+
+test "columns that aren't read change nothing, whatever they're called" (
+  before: List<Ignored>,
+  after: List<Ignored>,
+  reading: Reading,
+) {
+  header = "name,{each("strike", "dip_dir")},dip"
+  row = "a,{reading.dip_direction},{reading.dip}"
+  headings = before.map(it => Text(it.heading)) + [header] + after.map(it => Text(it.heading))
+  wide_row = "1,".repeat(before.size) + row + ",2".repeat(after.size)
+  expect parse("{headings.join(",")}\n{wide_row}") == parse("{header}\n{row}")
+
+  // Every row still needs a cell for each of them.
+  misfit = each(wide_row + ",3", wide_row.replace("a,", ""))
+  expect parse("{headings.join(",")}\n{wide_row}\n\n{misfit}") fails csv.ParseError {
+    line: 4,
+    kind: :wrong_cell_count,
+  }
+}
+
+test "a name that can be read is refused if it's repeated, even where another outranks it" {
+  names = ["name", "strike", "dip"] + side_headings
+  repeated = names[each(0..9)]
+  again = each(repeated, " " + repeated.upper_ascii().replace("_", "-"))
+  expect parse("\n{names.join(",")},{again}\n{"1,".repeat(9)}1") fails csv.ParseError {
+    line: 2,
+    kind: :duplicate_column,
+  }
+}

@@ -236,7 +236,11 @@ test "a row whose side can't be told is refused, with its line and the reason" w
 
 test "--out never replaces a survey, whatever heading its dip direction has" with scenarios {
   heading = each("dip_direction", "Dip Dir", "DIPDIR", "dip-azimuth", "dip_quadrant", "dip_side")
-  before = each("{heading},dip\n280,60\n", "strike;dip;{heading}\n10;60;W\n")
+  before = each(
+    "{heading},dip\n280,60\n",
+    "strike;dip;{heading}\n10;60;W\n",
+    "{heading},dip,notes,notes\n280,60,a,b\n",
+  )
   with_tool(() => {
     write_file("out", before)
     expect run_command("in.csv -o out") == refusal(3, "--out would overwrite the measurements")
