@@ -28,8 +28,8 @@
 10. Saving with `--out` never replaces a survey, under any of the headers that are read.
 
 ## Other rules
-- Column names ignore case, and `dip direction` and `dip-direction` mean `dip_direction`. No two
-  columns may have the same name.
+- Column names ignore case, and `dip direction` and `dip-direction` mean `dip_direction`. A repeated
+  name is refused only if it's `name`, `strike`, `dip` or one of the dip direction's six.
 - A compass point that's less than 20° from the strike is refused even where the dip is 0° or 90°.
   A dip direction's cell that has only spaces is empty.
 - Cells may be separated by commas, semicolons, tabs or bars, and the header decides which. A number

@@ -36,27 +36,62 @@ pub fn parse(text: Str) -> List<Fault> {
 
   separator = separator_of(text)
   spec body = csv.without_bom(text, true)
-  var rows = csv.named_reader(text, separator)
-  proof csv.table_splits_at_first_record(rows.names, body, separator)
-  rows.rename_columns(name => column_name(name))
-  if not has_direction(rows.names) {
-    fail BadSurvey { line: rows.line, problem: :no_direction_column }
-  }
-
-  if not rows.names.has("dip") { fail BadSurvey { line: rows.line, problem: :no_dip_column } }
+  var rows = csv.reader(text, separator)  // A `named_reader` would refuse any repeated heading.
+  _ = rows.next()
+  columns = columns_in(rows)
 
   var faults = List<Fault>()
-  while rows.next() {
+  while next_row(edit rows, columns) {
     invariant faults.size + rows_in(rows.remaining(), separator)
       == max(rows_in(body, separator) - 1, 0)
 
-    if hides_a_row(rows, separator) { fail BadSurvey { line: rows.line, problem: :row_in_quotes } }
-    plane = plane_in(rows) catch problem { fail BadSurvey { line: rows.line, problem } }
-    faults.push(Fault { name: name_in(rows), plane })
+    if hides_a_row(rows.row, columns, separator) {
+      fail BadSurvey { line: rows.line, problem: :row_in_quotes }
+    }
+
+    plane = plane_in(rows.row, columns) catch problem {
+      fail BadSurvey { line: rows.line, problem }
+    }
+
+    faults.push(Fault { name: name_in(rows, columns), plane })
   }
 
   if faults.is_empty() { fail BadSurvey { line: rows.line, problem: :no_faults } }
   faults
+}
+
+// The number of columns, and the positions of those that are read.
+data Columns { count: Size, name: Int?, strike: Int?, dip: Int, dip_direction: Int? }
+
+fn columns_in(header: csv.Reader) -> Columns {
+  line = header.line
+  names = header.row.map(heading => column_name(heading))
+  if known_names.any(known => names.count(name => name == known) > 1) {
+    fail csv.ParseError { line, kind: :duplicate_column }
+  }
+
+  if not has_direction(names) { fail BadSurvey { line, problem: :no_direction_column } }
+  Columns {
+    count: names.size,
+    name: names.find("name"),
+    strike: names.find("strike"),
+    dip: names.find("dip") else fail BadSurvey { line, problem: :no_dip_column },
+    dip_direction: dip_direction_names.filter_map(name => names.find(name)).first(),
+  }
+}
+
+// Refuses a row that isn't as wide as the header, without reading the rest of a wider one.
+fn next_row(edit rows: csv.Reader, columns: Columns) -> Bool {
+  rows.max_cells = columns.count
+  has_row = rows.next() catch csv.ParseError { line, kind: :too_many_cells } {
+    fail csv.ParseError { line, kind: :wrong_cell_count }
+  }
+
+  if has_row and rows.row.size != columns.count {
+    fail csv.ParseError { line: rows.line, kind: :wrong_cell_count }
+  }
+
+  has_row
 }
 
 const separators: List<csv.Separator> = [',', ';', '\t', '|']
@@ -80,6 +115,8 @@ const dip_direction_names: List<Text> = [
   "dip_direction", "dip_dir", "dipdir", "dip_azimuth", "dip_quadrant", "dip_side",
 ]
 
+const known_names: List<Text> = ["name", "strike", "dip"] + dip_direction_names
+
 fn has_direction(names: [Text]) -> Bool {
   names.has("strike") or dip_direction_names.any(name => names.has(name))
 }
@@ -93,26 +130,25 @@ spec fn rows_in(text: [u8], separator: u8) -> Int { csv.table_of(text, separator
 
 // Two stray quotes in a column make one cell of all that's between them. Unlike a note of several
 // lines, that cell has a line which is as wide as the table, with a number under the dip.
-fn hides_a_row(row: csv.Reader, separator: csv.Separator) -> Bool {
-  for column, cell in row.row {
+fn hides_a_row(row: [Text], columns: Columns, separator: csv.Separator) -> Bool {
+  for column, cell in row {
     if not cell.has('\n') { continue }
     gap = "{Char(separator)}"
-    in_place = gap.repeat(column) + cell + gap.repeat(row.row.size - 1 - column)
-    dip_column = row.names.find("dip") else panic("the header was checked")
+    in_place = gap.repeat(column) + cell + gap.repeat(row.size - 1 - column)
     for line in in_place.lines() {
       cells = line.split(separator).list()
-      if cells.size == row.row.size and degrees_of(cells[dip_column]) is not none { return true }
+      if cells.size == row.size and degrees_of(cells[columns.dip]) is not none { return true }
     }
   }
 
   false
 }
 
-fn plane_in(row: csv.Reader) -> Plane {
-  dip = dip_in(row) else fail Problem.bad_dip
-  strike = azimuth_in(row, "strike")
-  for name in dip_direction_names {
-    if row.get(name) is some(cell) { return plane_by_dip_direction(cell.trim(), strike, dip) }
+fn plane_in(row: [Text], columns: Columns) -> Plane {
+  dip = dip_in(row, columns) else fail Problem.bad_dip
+  strike = strike_in(row, columns)
+  if columns.dip_direction is some(column) {
+    return plane_by_dip_direction(row[column].trim(), strike, dip)
   }
 
   Plane.from_strike(strike else fail Problem.bad_strike, dip)
@@ -135,15 +171,18 @@ fn plane_by_dip_direction(cell: Str, strike: Azimuth?, dip: Dip) -> Plane {
     else fail Problem.side_along_strike
 }
 
-fn dip_in(row: csv.Reader) -> Dip? { Dip.of(try degrees_in(row, "dip")) }
+fn dip_in(row: [Text], columns: Columns) -> Dip? { Dip.of(try degrees_of(row[columns.dip])) }
 
-fn azimuth_in(row: csv.Reader, column: Str) -> Azimuth? { Azimuth.of(try degrees_in(row, column)) }
-
-fn degrees_in(row: csv.Reader, column: Str) -> F64? { degrees_of(try row.get(column)) }
+fn strike_in(row: [Text], columns: Columns) -> Azimuth? {
+  Azimuth.of(try degrees_of(row[try columns.strike]))
+}
 
 fn degrees_of(cell: Str) -> F64? { cell.trim().trim_suffix("°").to_float() }
 
-fn name_in(row: csv.Reader) -> Text {
-  if row.get("name") is some(name) and not name.is_blank() { return name.trim() }
-  "line {row.line}"
+fn name_in(rows: csv.Reader, columns: Columns) -> Text {
+  if columns.name is some(column) and not rows.row[column].is_blank() {
+    return rows.row[column].trim()
+  }
+
+  "line {rows.line}"
 }
