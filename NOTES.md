@@ -1,17 +1,7 @@
 # Notes
 
 ## Open questions
-- **Is a fault's "compass direction" its strike or its dip direction?** The two are 90° apart, and
-  the numbers can't tell which was meant. So the file's header has to say, and either is accepted.
-- **What is a family?** SPEC.md gives no method. Here it's a peak of the density that the plot
-  shades, so the number of families comes from the data. A small cluster on the flank of a much
-  larger one has no peak of its own, so it's scattered until a smaller `--radius` shows it.
-- **Should a peak have to be higher at a small `--radius`?** Here the bar is the same at any radius.
-  Surveys of random directions get a false family about 1 time in 20 at 20°, 1 in 5 at 10°, and 1 in
-  2 at 5° with 300 faults or more. A higher bar would stop that, and lose small real families.
-- **How diffuse is too diffuse?** Here, a spread of more than 25° about the best direction. That's
-  roughly a fan of vertical faults whose strikes cover a right angle. It's judged before it's
-  rounded to whole degrees, so a family shown with 25° may have a plane or not.
+None.
 
 ## Rules that must always hold
 1. Every fault that I measured is in exactly one family, or is listed as scattered.
@@ -28,6 +18,17 @@
 10. Saving with `--out` never replaces a survey, under any of the headers that are read.
 
 ## Other rules
+The owner has made these decisions:
+- The header says whether a direction is a strike or a dip direction.
+- A family is a peak of the density, so a small cluster on a large one's flank may be scattered.
+- A peak's bar is the same at every radius. Surveys of random directions get a false family about
+  1 time in 20 at 20°, 1 in 5 at 10°, and 1 in 2 at 5° with 300 faults or more. README.md keeps its
+  warning about small radii.
+- A spread of over 25°, before it's rounded to whole degrees, is too diffuse. So a family shown with
+  25° may have a plane or not.
+- A title or a name that's too long for the page is cut off at its edge.
+
+And these hold too:
 - Column names ignore case, and `dip direction` and `dip-direction` mean `dip_direction`. A repeated
   name is refused only if it's `name`, `strike`, `dip` or one of the dip direction's six.
 - A compass point that's less than 20° from the strike is refused even where the dip is 0° or 90°.
@@ -49,6 +50,5 @@
   1.5 standard errors of the median. No family reaches past the valley between it and another.
 - The net has arcs between the four largest families with average planes. The legend has the
   angles between eight, and eight lines of scattered faults, and says when the report has more.
-- A title or a scattered fault's name that's too long for the page is cut off at its edge.
 - `--out` replaces its file all at once, and refuses to replace a survey: any file that starts with
   a survey's header, or that it can't read to find out.
