@@ -64,6 +64,10 @@ Proved, for every run that finishes, at any `--radius` and `--min-size`:
 - A table that's accepted gives as many faults as it has CSV rows under its header. Choosing the
   separator, reading each cell, naming a bad row and refusing a measurement that stray quotes have
   swallowed are only tested.
+- Given a strike and a compass point's bearing, the direction that's chosen is square to the strike
+  and within 70° of the point. One is chosen just when the point is 20° or more from both ends of
+  the strike. All that is to a billionth of a degree. Finding the column, turning letters into a
+  bearing, the case of exactly 20° and rounding the answer to ten places are only tested.
 - The analysis puts every fault that it's given in exactly one family, or once among the scattered.
 - A family is all the faults in one peak's patch, and every patch with at least `--min-size` faults
   is a family. None is smaller, and the largest comes first. Finding the patches is only tested.
@@ -77,6 +81,9 @@ Proved, for every run that finishes, at any `--radius` and `--min-size`:
   points into one. Finding a pole's place on that mesh is only tested.
 
 Only tested:
+- That a row dips to the side that's written or is refused, against an exact model, under each
+  heading. Both ends of a strike give the same plane, for every point and every tenth of a degree.
+- That columns that aren't read change nothing, even if their names are repeated.
 - That the right families are found: planted ones, in noise and with the survey turned on its side,
   and on both sides of each limit in NOTES.md. A fault on one peak's slope is never another's.
   NOTES.md says how often random directions give a false family.
@@ -86,7 +93,7 @@ Only tested:
 - That the plot and the report show what the analysis found. Tests read the SVG back, and check the
   shading against its key, each arc against its two poles, and the dots, planes, grid, compass and
   table of angles. A script compares the plot with the report on 100,000 faults.
-- That `--out` never replaces a survey.
+- That `--out` never replaces a survey, under each of the headings.
 
 Checked at run time: that the survey is UTF-8, and the range of every number in it and of every
 option.

@@ -24,19 +24,29 @@ pub fn Plane.from_strike(strike: Azimuth, dip: Dip) -> Plane {
 // Of the two planes with this strike and dip, returns the one that dips toward `side`. A side
 // that's less than 20° from either end of the strike chooses neither.
 pub fn Plane.toward(side: Azimuth, strike: Azimuth, dip: Dip) -> Plane? {
-  eastern_end = strike.floor_mod(180.0)
-  turn = (side - eastern_end).floor_mod(360.0)
-  to_dip = if 20.0 <= turn <= 160.0 {
-    90.0
-  } else if 200.0 <= turn <= 340.0 {
-    270.0
-  } else {
-    return none
-  }
-
-  // Rounding makes both ends agree, since as floats, 190.1 - 180 isn't 10.1.
-  Plane { dip_direction: (eastern_end + to_dip).floor_mod(360.0).round_to(10), dip }
+  // Rounding makes both ends agree, since as floats, 190.3 - 90 isn't 10.3 + 90.
+  Plane { dip_direction: (try across_strike(side, strike)).round_to(10), dip }
 }
+
+fn across_strike(side: Azimuth, strike: Azimuth) -> Azimuth? {
+  // It's square to the strike, and never leads away from the side. The margins are for rounding.
+  claim if result is some(direction) { (degrees_apart(direction, strike) - 90.0).abs() <= 1e-9 }
+  claim if result is some(direction) { degrees_apart(direction, side) <= 70.0 + 1e-9 }
+
+  // There's an answer when the side is 20° or more from both ends of the strike, and only then.
+  claim if (degrees_apart(side, strike) - 90.0).abs() <= 70.0 - 1e-9 { result is not none }
+  claim if (degrees_apart(side, strike) - 90.0).abs() >= 70.0 + 1e-9 { result is none }
+
+  // Of the two directions that are square to the strike, one is from 90° to 270°.
+  southern = if strike < 180.0 { strike + 90.0 } else { strike - 90.0 }
+  northern = if southern < 180.0 { southern + 180.0 } else { southern - 180.0 }
+  gap = (side - southern).abs()
+  if 70.0 < gap < 110.0 or gap > 250.0 { return none }
+  if gap < 90.0 { southern } else { northern }
+}
+
+// The shorter way around the compass.
+spec fn degrees_apart(a: Azimuth, b: Azimuth) -> F64 { min((a - b).abs(), 360.0 - (a - b).abs()) }
 
 // A pole leans away from the direction in which its plane dips.
 pub fn Plane.pole(self) -> Pole {
