@@ -10,17 +10,25 @@ None.
 3. A family that's too diffuse to have a direction gets no average plane, and no angle to another.
 4. Each pole is drawn where it would be on a lower-hemisphere, equal-area net.
 5. Density is measured on the sphere, so a cluster is as dense at the rim as at the center.
-6. The order of my rows doesn't change the families, or their numbers, planes and spreads.
+6. Neither the order of my rows or `--set` options, nor the side from which I wrote a vertical
+   plane, changes any family's number, members, plane or spread.
 7. A row that can't be read stops the run and is named. It's never skipped or guessed at.
 8. A fault never dips away from the side that I wrote in the column that's read. If that side can't
    be told, the run stops and names the row.
 9. With a compass point, it makes no difference which end of the strike I wrote.
 10. Saving with `--out` never replaces a survey, under any of the headers that are read.
+11. A named family has only faults that its cone holds, and a found family has none that any cone
+    holds.
 
 ## Other rules
 The owner has made these decisions:
 - The header says whether a direction is a strike or a dip direction.
-- A family is a peak of the density, so a small cluster on a large one's flank may be scattered.
+- A found family is a peak of the density, so a small cluster on a large one's flank may be
+  scattered. A named set with at least `--min-size` faults is a family, peak or not.
+- A fault goes to the nearest set whose cone holds it, by angles that are rounded to eight places.
+  It's scattered if several tie, or if that set is too small.
+- A found family loses every fault that a cone holds. It stays only if it keeps more than half of
+  its faults, and at least `--min-size`.
 - A peak's bar is the same at every radius. Surveys of random directions get a false family about
   1 time in 20 at 20°, 1 in 5 at 10°, and 1 in 2 at 5° with 300 faults or more. README.md keeps its
   warning about small radii.
@@ -42,13 +50,21 @@ And these hold too:
   is "vertical", with a strike below 180°, and one that rounds to 0° is "horizontal".
 - A vertical fault's dot is on the rim opposite the dip direction that was written down, but that
   side changes no family. A vertical average's pole is on the rim with most of its family's dots.
-- Families are numbered from the largest. Their colors repeat after eight.
+- Families are numbered from the largest. At equal sizes named ones come first, by the code points
+  of their names, and then found ones, in their order without `--set`. Colors repeat after eight.
+- In `--set`, a number may have spaces around it and end in `°`, as in a survey. It can't have an
+  exponent, so `75E-15` is refused. A wrong `--set` stops the run before the survey is read.
+- The count for a set that's too small is of the faults that went to it. That leaves out any in its
+  cone that tied, or went to a nearer set.
 - A peak has to stand 3.5 standard errors above the median density, and 2.5 above any ridge to a
   higher peak. Both must also be under three quarters of its height. So a fault by itself makes
-  no family, whatever `--min-size` says.
-- A family ends where the density of the other poles falls to a tenth of its peak, or to within
-  1.5 standard errors of the median. No family reaches past the valley between it and another.
+  no found family, whatever `--min-size` says.
+- A found family ends where the density of the other poles falls to a tenth of its peak, or to
+  within 1.5 standard errors of the median. None reaches past the valley between it and another.
 - The net has arcs between the four largest families with average planes. The legend has the
   angles between eight, and eight lines of scattered faults, and says when the report has more.
+- Any label on the net that would cover part of a fault's dot moves to clear space inside the rim,
+  along its own arc or plane if it can. It stays if there's none within 88 pixels of it, or of the
+  average pole that it names. No other label moves.
 - `--out` replaces its file all at once, and refuses to replace a survey: any file that starts with
   a survey's header, or that it can't read to find out.
