@@ -1,6 +1,6 @@
 // Reads a survey: a table with a header, and then a row for each fault.
 import csv
-import ./sphere { Azimuth, Dip, Plane, compass_points }
+import ./sphere { Azimuth, Dip, Plane, bearing_of }
 
 pub data Fault { name: Text, plane: Plane }
 
@@ -165,9 +165,8 @@ fn plane_by_dip_direction(cell: Str, strike: Azimuth?, dip: Dip) -> Plane {
     return Plane.from_strike(strike else fail Problem.side_without_strike, dip)
   }
 
-  point = compass_points.find_where(it => it.equals_no_case_ascii(cell))
-    else fail Problem.bad_dip_direction
-  Plane.toward(22.5 * F64(point), strike else fail Problem.side_without_strike, dip)
+  side = bearing_of(cell) else fail Problem.bad_dip_direction
+  Plane.toward(side, strike else fail Problem.side_without_strike, dip)
     else fail Problem.side_along_strike
 }
 
@@ -177,7 +176,7 @@ fn strike_in(row: [Text], columns: Columns) -> Azimuth? {
   Azimuth.of(try degrees_of(row[try columns.strike]))
 }
 
-fn degrees_of(cell: Str) -> F64? { cell.trim().trim_suffix("°").to_float() }
+pub fn degrees_of(cell: Str) -> F64? { cell.trim().trim_suffix("°").to_float() }
 
 fn name_in(rows: csv.Reader, columns: Columns) -> Text {
   if columns.name is some(column) and not rows.row[column].is_blank() {

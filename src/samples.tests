@@ -2,6 +2,7 @@
 import random
 import vectors { vec3 }
 import ./faults { Fault }
+import ./sets { Cone, NamedSet }
 import ./sphere { Plane, Pole }
 
 // Generated floats are mostly extreme, so tests draw whole degrees, as a field compass reads.
@@ -13,6 +14,11 @@ pub fn Reading.pole(self) -> Pole { pole(@dip_direction, @dip) }
 
 pub fn pole(dip_direction: Int, dip: Int) -> Pole {
   Plane { dip_direction: F64(dip_direction.floor_mod(360)), dip: F64(dip) }.pole()
+}
+
+pub fn set(name: Str, dip_direction: Int, dip: Int, cone: Cone) -> NamedSet {
+  plane = Plane { dip_direction: F64(dip_direction.floor_mod(360)), dip: F64(dip) }
+  NamedSet { name, pole: plane.standard_pole(), cone }
 }
 
 // A spiral that gives each pole an equal share of the hemisphere.

@@ -10,6 +10,11 @@ pub const compass_points: List<Text> = [
   "NNW",
 ]
 
+// The bearing of a compass point, which may be written in either case.
+pub fn bearing_of(point: Str) -> Azimuth? {
+  22.5 * F64(try compass_points.find_where(it => it.equals_no_case_ascii(point)))
+}
+
 pub data Plane { dip_direction: Azimuth, dip: Dip }
 
 // The line perpendicular to a plane. It's kept as a unit vector along its lower half.

@@ -1,0 +1,69 @@
+// The sets that the user names. Each is a cone around the pole of a plane.
+import ./faults { degrees_of }
+import ./sphere { Azimuth, Dip, Plane, Pole, bearing_of }
+
+pub type Cone = Int where 1 <= it <= 45  // in degrees, from the pole to the edge
+
+const default_cone = 20
+
+pub data NamedSet { name: Text, pole: Pole, cone: Cone }
+
+pub table Problem   | message: Str {
+  bad_form          | "a set is written NAME:STRIKE/DIP[SIDE][:CONE]"
+  empty_name        | "the name can't be empty"
+  repeated_name     | "another set has the same name"
+  bad_strike        | "the strike has to be a number from 0 to 360"
+  bad_dip           | "the dip has to be a number from 0 to 90"
+  bad_side          | "the side has to be a compass point such as NW"
+  side_along_strike | "the compass point is less than 20° from the strike, so it chooses no side"
+  bad_cone          | "the cone has to be a whole number of degrees from 1 to 45"
+}
+
+pub data BadSet { option: Text, problem: Problem }
+
+// Reads the value of each `--set`.
+pub fn parse(options: [Text]) -> List<NamedSet> {
+  var sets = List<NamedSet>()
+  for option in options {
+    set = parse_set(option) catch problem { fail BadSet { option, problem } }
+    if sets.any(other => other.name == set.name) { fail BadSet { option, problem: :repeated_name } }
+    sets.push(set)
+  }
+
+  sets
+}
+
+fn parse_set(option: Str) -> NamedSet {
+  parts = option.split(':').map(part => part.trim())
+  if parts.size is not 2..=3 { fail Problem.bad_form }
+  if parts[0].is_empty() { fail Problem.empty_name }
+  NamedSet {
+    name: parts[0],
+    pole: parse_plane(parts[1]).standard_pole(),
+    cone: if parts.size == 3 { parse_cone(parts[2]) } else { default_cone },
+  }
+}
+
+fn parse_plane(text: Str) -> Plane {
+  (before, some(after)) = text.cut('/') else fail Problem.bad_form
+
+  // E means east, so no number has an exponent. Otherwise 75E-15 would be a horizontal plane.
+  if before.bytes.any(byte => byte.is_letter()) { fail Problem.bad_strike }
+  side_start = after.bytes.find_where(byte => byte.is_letter()) else after.size
+
+  strike = parse_strike(before) else fail Problem.bad_strike
+  dip = parse_dip(after[..side_start]) else fail Problem.bad_dip
+  if side_start == after.size { return Plane.from_strike(strike, dip) }
+
+  side = bearing_of(after[side_start..]) else fail Problem.bad_side
+  Plane.toward(side, strike, dip) else fail Problem.side_along_strike
+}
+
+fn parse_strike(text: Str) -> Azimuth? { Azimuth.of(try degrees_of(text)) }
+
+fn parse_dip(text: Str) -> Dip? { Dip.of(try degrees_of(text)) }
+
+fn parse_cone(text: Str) -> Cone {
+  degrees = text.trim_suffix("°").to_int() else fail Problem.bad_cone
+  Cone.of(degrees) else fail Problem.bad_cone
+}
