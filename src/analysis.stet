@@ -5,15 +5,32 @@ import ./average { Average }
 import ./density { Density, Radius, density_ignores_order }
 import ./families { Family, Grouping, MinSize, has_own_average, is_largest_first, times_listed }
 import ./faults { Fault }
+import ./origins { Origin }
 import ./peaks
+import ./sets { NamedSet }
 import ./sphere { Pole }
 
 // The angle between two families' average planes. A family is known by its position.
 pub data Angle { first: Int, second: Int, degrees: F64 }
 
-pub data Analysis { faults: List<Fault>, density: Density, grouping: Grouping, angles: List<Angle> }
+// A named set with too few faults for a family.
+pub data SmallSet { name: Text, size: Int }
 
-pub fn analyze(faults: [Fault], radius: Radius, min_size: MinSize) -> Analysis {
+pub data Analysis {
+  faults: List<Fault>,
+  sets: List<NamedSet>,
+  density: Density,
+  grouping: Grouping,
+  angles: List<Angle>,
+  small_sets: List<SmallSet>,
+}
+
+pub fn analyze(
+  faults: [Fault],
+  radius: Radius,
+  min_size: MinSize,
+  sets: [NamedSet] = [],
+) -> Analysis {
   require faults.size > 0
 
   // Every fault is in one family or is scattered, and nothing else is listed.
@@ -38,8 +55,26 @@ pub fn analyze(faults: [Fault], radius: Radius, min_size: MinSize) -> Analysis {
 
   poles = poles_of(faults)
   density = Density(poles, radius)
-  grouping = families.group(poles, peaks.assign(poles, density), min_size)
-  Analysis { faults, density, grouping, angles: angles_between(grouping.families) }
+  assigned = origins.assign(poles, peaks.assign(poles, density), sets)
+  grouping = families.group(poles, assigned, min_size)
+  Analysis {
+    faults,
+    sets,
+    density,
+    grouping,
+    angles: angles_between(grouping.families),
+    small_sets: too_small(sets, assigned, min_size),
+  }
+}
+
+fn too_small(sets: [NamedSet], assigned: [Origin?], min_size: MinSize) -> List<SmallSet> {
+  var small = List<SmallSet>()
+  for set in sets {
+    size = assigned.count(origin => origin is some(:named(name)) and name == set.name)
+    if size < min_size { small.push(SmallSet { name: set.name, size }) }
+  }
+
+  small.sorted_by(set => set.name)
 }
 
 // The order of the rows changes no family's number, members, average plane or spread.

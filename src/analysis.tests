@@ -78,14 +78,22 @@ test "a lone fault is scattered" {
 }
 
 // An analysis with its faults known by name, and not by row. No number is rounded.
-data Findings { families: List<(List<Text>, Average)>, scattered: List<Text>, angles: List<Angle> }
+data Findings {
+  families: List<(Origin, List<Text>, Average)>,
+  scattered: List<Text>,
+  angles: List<Angle>,
+  small_sets: List<SmallSet>,
+}
 
-fn findings(faults: [Fault], radius: Int, min_size: MinSize) -> Findings {
-  analysis = analyze(faults, F64(radius), min_size)
+fn findings(faults: [Fault], radius: Int, min_size: MinSize, sets: [NamedSet] = []) -> Findings {
+  analysis = analyze(faults, F64(radius), min_size, sets)
   Findings {
-    families: analysis.grouping.families.map(it => (sorted_names(it.members, faults), it.average)),
+    families: analysis.grouping.families.map(
+      it => (it.origin, sorted_names(it.members, faults), it.average)
+    ),
     scattered: sorted_names(analysis.grouping.scattered, faults),
     angles: analysis.angles,
+    small_sets: analysis.small_sets,
   }
 }
 
@@ -174,4 +182,74 @@ test "a small family beside a large one doesn't take the large one's outskirts" 
   [_, small] = analysis_of(poles).grouping.families else panic("two were planted")
   expect has_average_near(small, pole(100, 20))
   expect small.members.all(member => poles[member].angle_to(pole(100, 20)) < 25.0)
+}
+
+test "with sets too, no order and no vertical fault's side changes anything" (survey: Survey) {
+  set_time_limit(120s)
+  var rng = random.new(survey.seed), sets = survey.sets()
+  var faults = survey.faults().map(it => Fault { ..it, plane: reread(it.plane) })
+  rng.shuffle(edit faults)
+  rng.shuffle(edit sets)
+  expect findings(faults, survey.radius, survey.min_size, sets)
+    == findings(survey.faults(), survey.radius, survey.min_size, survey.sets())
+}
+
+// A plain model of the rules for sets, which starts from the families that are found without them.
+// A found family's name is empty.
+data Model { families: List<(Text, List<Int>)> = [], small_sets: List<SmallSet> = [] }
+
+fn Model.of(plain: Analysis, sets: [NamedSet], min_size: MinSize) -> Model {
+  rows = List.filled_by(plain.faults.size, row => row)
+  nearest = plain.faults.map(fault => nearest_names(fault, sets))
+
+  var model = Model {}
+  for name in sets.map(set => set.name).sorted() {
+    members = rows.filter(row => nearest[row] == [name])
+    if members.size >= min_size {
+      model.families.push((name, members))
+    } else {
+      model.small_sets.push(SmallSet { name, size: members.size })
+    }
+  }
+
+  for family in plain.grouping.families {
+    kept = family.members.filter(row => nearest[row].is_empty())
+    if kept.size > family.members.size - kept.size and kept.size >= min_size {
+      model.families.push(("", kept))
+    }
+  }
+
+  model.families.sort_by(family => -family.1.size)
+  model
+}
+
+fn nearest_names(fault: Fault, sets: [NamedSet]) -> List<Text> {
+  var names = List<Text>(), least = 90.0
+  for set in sets {
+    angle = fault.plane.standard_pole().angle_to(set.pole).round_to(8)
+    if angle > F64(set.cone) or angle > least { continue }
+    if angle < least { names.clear() }
+    names.push(set.name)
+    least = angle
+  }
+
+  names
+}
+
+test "sets change the families just as a plain model says" (survey: Survey) {
+  set_time_limit(120s)
+  faults = survey.faults()
+  plain = analyze(faults, F64(survey.radius), survey.min_size)
+  analysis = analyze(faults, F64(survey.radius), survey.min_size, survey.sets())
+  model = Model.of(plain, survey.sets(), survey.min_size)
+
+  expect analysis.density == plain.density
+  expect analysis.small_sets == model.small_sets
+  expect analysis.grouping.families.size == model.families.size
+  for at, (name, members) in model.families {
+    family = analysis.grouping.families[at]
+    expect if name == "" { family.origin is :found(_, _) } else { family.origin == :named(name) }
+    expect family.members == members
+    expect family.average == Average.of(members.map(row => faults[row].plane.standard_pole()))
+  }
 }

@@ -2,9 +2,10 @@
 part proofs/families
 
 import ./average { Average, average_ignores_order }
+import ./origins { Origin, Rank }
 import ./sphere { Pole }
 
-pub data Family { peak: Int, members: List<Int>, average: Average }
+pub data Family { origin: Origin, members: List<Int>, average: Average }
 pub data Grouping { families: List<Family>, scattered: List<Int> }
 
 pub type MinSize = Int where it >= 1
@@ -20,29 +21,33 @@ pub spec fn has_own_average(family: Family, poles: [Pole]) -> Bool {
   own.size > 0 and Average.of(own) returns _ and identical(family.average, Average.of(own))
 }
 
-// Peaks break ties of size, so that the order of the poles never does.
+// Origins break ties of size, so that the order of the poles never does.
 pub spec fn is_largest_first(families: [Family]) -> Bool {
   every later in 0..families.size {
     every earlier in 0..later { families[earlier].rank() < families[later].rank() }
   }
 }
 
-spec fn Family.rank(self) -> (Int, Int) { (-@members.size, @peak) }
+spec fn Family.rank(self) -> (Int, Rank) { (-@members.size, @origin.rank()) }
 
-// The poles that are in a peak's patch, in order.
-pub spec fn under(peak: Int, peaks: [Int?]) -> [Int] {
+// The poles that have this origin, in order.
+pub spec fn under(origin: Origin, origins: [Origin?]) -> [Int] {
   claim every pole: Int {
-    result.has(pole) == (0 <= pole < peaks.size and peaks[pole] == peak)
+    result.has(pole) == (0 <= pole < origins.size and origins[pole] == origin)
   }
 
-  if peaks.is_empty() { return [] }
-  last = peaks.size - 1
-  if peaks[last] == peak { under(peak, peaks[..last]) + [last] } else { under(peak, peaks[..last]) }
+  if origins.is_empty() { return [] }
+  last = origins.size - 1
+  if origins[last] == origin {
+    under(origin, origins[..last]) + [last]
+  } else {
+    under(origin, origins[..last])
+  }
 }
 
-// Makes a family, largest first, of each set of at least `min_size` poles that share a peak.
-pub fn group(poles: [Pole], peaks: [Int?], min_size: MinSize) -> Grouping {
-  require peaks.size == poles.size
+// Makes a family, largest first, of each set of at least `min_size` poles that share an origin.
+pub fn group(poles: [Pole], origins: [Origin?], min_size: MinSize) -> Grouping {
+  require origins.size == poles.size
 
   // Each pole is in one family or is scattered, and nothing else is listed.
   claim every pole: Int {
@@ -54,32 +59,32 @@ pub fn group(poles: [Pole], peaks: [Int?], min_size: MinSize) -> Grouping {
 
   claim is_largest_first(result.families)
 
-  // A family is all the poles under its peak, and every peak with enough poles has a family.
-  claim every family in result.families { family.members == under(family.peak, peaks) }
-  claim every peak: Int {
-    if under(peak, peaks).size >= min_size {
-      any family in result.families { family.peak == peak }
+  // A family is all the poles under its origin, and every origin with enough poles has a family.
+  claim every family in result.families { family.members == under(family.origin, origins) }
+  claim every origin: Origin {
+    if under(origin, origins).size >= min_size {
+      any family in result.families { family.origin == origin }
     }
   }
 
-  (by_peak, strays) = split_by_peak(peaks)
+  (by_origin, strays) = split_by_origin(origins)
   var families = List<Family>(), scattered = strays
-  for at, set in by_peak {
+  for at, set in by_origin {
     invariant every pole: Int {
       families.sum(family => family.members.count_of(pole))
           + scattered.count_of(pole)
-          + by_peak[at..].sum(rest => rest.members.count_of(pole))
+          + by_origin[at..].sum(rest => rest.members.count_of(pole))
         == if 0 <= pole < poles.size { 1 } else { 0 }
     }
 
     invariant every k, family in families {
-      family.peak == by_peak[k].peak and family.members == by_peak[k].members
+      family.origin == by_origin[k].origin and family.members == by_origin[k].members
     }
 
     if set.members.size >= min_size {
-      prove families.size == at by { prove by_peak[families.size].members.size >= min_size }
+      prove families.size == at by { prove by_origin[families.size].members.size >= min_size }
       average = Average.of(set.members.map(member => poles[member]))
-      families.push(Family { peak: set.peak, members: set.members, average })
+      families.push(Family { origin: set.origin, members: set.members, average })
     } else {
       scattered.extend(set.members)
     }
@@ -89,53 +94,57 @@ pub fn group(poles: [Pole], peaks: [Int?], min_size: MinSize) -> Grouping {
   Grouping { families, scattered }
 }
 
-data PeakMembers { peak: Int, members: List<Int> }
+data OriginMembers { origin: Origin, members: List<Int> }
 
-fn PeakMembers.rank(self) -> (Int, Int) { (-@members.size, @peak) }
+fn OriginMembers.rank(self) -> (Int, Rank) { (-@members.size, @origin.rank()) }
 
-// Returns the poles under each peak, largest set first, and those that are under none.
-fn split_by_peak(peaks: [Int?]) -> (List<PeakMembers>, List<Int>) {
+// Returns the poles under each origin, largest set first, and those that are under none.
+fn split_by_origin(origins: [Origin?]) -> (List<OriginMembers>, List<Int>) {
   claim every pole: Int {
     result.0.sum(set => set.members.count_of(pole)) + result.1.count_of(pole)
-      == if 0 <= pole < peaks.size { 1 } else { 0 }
+      == if 0 <= pole < origins.size { 1 } else { 0 }
   }
 
-  claim are_sets_of(result.0, peaks)
+  claim are_sets_of(result.0, origins)
   claim every later in 0..result.0.size {
     every earlier in 0..later { result.0[earlier].rank() < result.0[later].rank() }
   }
 
-  var by_peak = List<PeakMembers>(), scattered = List<Int>()
-  for pole, peak in peaks {
+  var by_origin = List<OriginMembers>(), scattered = List<Int>()
+  for pole, origin in origins {
     invariant every other: Int {
-      by_peak.sum(set => set.members.count_of(other)) + scattered.count_of(other)
+      by_origin.sum(set => set.members.count_of(other)) + scattered.count_of(other)
         == if 0 <= other < pole { 1 } else { 0 }
     }
 
-    // Each peak so far has one set, with all of its poles so far.
-    invariant are_sets_of(by_peak, peaks[..pole])
+    // Each origin so far has one set, with all of its poles so far.
+    invariant are_sets_of(by_origin, origins[..pole])
 
-    if peak is some(number) { add_member(edit by_peak, number, pole) } else { scattered.push(pole) }
+    if origin is some(known) {
+      add_member(edit by_origin, known, pole)
+    } else {
+      scattered.push(pole)
+    }
   }
 
-  by_peak.sort_by(set => set.rank())
-  (by_peak, scattered)
+  by_origin.sort_by(set => set.rank())
+  (by_origin, scattered)
 }
 
-// Whether there's exactly one set for each peak, which has all of its poles.
-spec fn are_sets_of(sets: [PeakMembers], peaks: [Int?]) -> Bool {
-  (every set in sets { set.members == under(set.peak, peaks) })
+// Whether there's exactly one set for each origin, which has all of its poles.
+spec fn are_sets_of(sets: [OriginMembers], origins: [Origin?]) -> Bool {
+  (every set in sets { set.members == under(set.origin, origins) })
     and (every a in 0..sets.size {
-      every b in 0..a { sets[a].peak != sets[b].peak }
+      every b in 0..a { sets[a].origin != sets[b].origin }
     })
-    and every peak: Int {
-      under(peak, peaks).is_empty() or any set in sets { set.peak == peak }
+    and every origin: Origin {
+      under(origin, origins).is_empty() or any set in sets { set.origin == origin }
     }
 }
 
-fn add_member(edit sets: List<PeakMembers>, peak: Int, pole: Int) {
-  match sets.find_where(set => set.peak == peak) {
+fn add_member(edit sets: List<OriginMembers>, origin: Origin, pole: Int) {
+  match sets.find_where(set => set.origin == origin) {
     some(at) => sets[at].members.push(pole)
-    none => sets.push(PeakMembers { peak, members: [pole] })
+    none => sets.push(OriginMembers { origin, members: [pole] })
   }
 }

@@ -99,6 +99,19 @@ pub fn Survey.faults(self) -> List<Fault> {
   named(@fans.flat_map(fan => fan.planes()) + poles.map(it => it.plane()))
 }
 
+// Up to five sets, each a few whole degrees from a fault. Those near a fan overlap, tie, and have
+// faults on their edges.
+pub fn Survey.sets(self) -> List<NamedSet> {
+  var rng = random.new(@seed)
+  faults = @faults()
+  ["m", "Z", "é", "a", "b"].first_items(rng.between(1, 6)).map(name => {
+    near = faults[rng.below(faults.size)].plane
+    direction = near.dip_direction.to_int() else panic("it's an angle")
+    dip = near.dip.to_int() else panic("it's an angle")
+    set(name, direction + 2 * rng.below(3) - 2, dip, [1, 2, 5, 10, 20, 45][rng.below(6)])
+  })
+}
+
 // A diffuse family, and then five with planes. So no family's position among those with a plane is
 // its position among them all, and some of their arcs cross the rim. It needs a radius of 10°.
 pub fn crowded() -> List<Fault> {

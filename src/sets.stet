@@ -8,6 +8,11 @@ const default_cone = 20
 
 pub data NamedSet { name: Text, pole: Pole, cone: Cone }
 
+// It's rounded, or the floats' errors would decide a tie, and whether the cone holds its own edge.
+pub fn NamedSet.angle_to(self, pole: Pole) -> F64 { @pole.angle_to(pole).round_to(8) }
+
+pub fn NamedSet.holds(self, pole: Pole) -> Bool { @angle_to(pole) <= F64(@cone) }
+
 pub table Problem   | message: Str {
   bad_form          | "a set is written NAME:STRIKE/DIP[SIDE][:CONE]"
   empty_name        | "the name can't be empty"

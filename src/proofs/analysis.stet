@@ -8,15 +8,19 @@ spec fn is_analysis(analysis: Analysis, radius: Radius, min_size: MinSize) -> Bo
   Density(poles, radius) returns _
     and identical(analysis.density, Density(poles, radius))
     and peaks.assign(poles, analysis.density) returns _
-    and families.group(poles, peaks.assign(poles, analysis.density), min_size) returns _
-    and identical(
-      analysis.grouping,
-      families.group(poles, peaks.assign(poles, analysis.density), min_size),
-    )
+    and is_grouped(analysis, poles, peaks.assign(poles, analysis.density), min_size)
+}
+
+spec fn is_grouped(analysis: Analysis, poles: [Pole], found: [Int?], min_size: MinSize) -> Bool {
+  if found.size != poles.size { return false }
+  if not (origins.assign(poles, found, analysis.sets) returns _) { return false }
+  assigned = origins.assign(poles, found, analysis.sets)
+  families.group(poles, assigned, min_size) returns _
+    and identical(analysis.grouping, families.group(poles, assigned, min_size))
 }
 
 proof fn same_families(before: Analysis, after: Analysis, radius: Radius, min_size: MinSize) {
-  require is_permutation(before.faults, after.faults)
+  require is_permutation(before.faults, after.faults), is_permutation(before.sets, after.sets)
   require is_analysis(before, radius, min_size), is_analysis(after, radius, min_size)
   claim have_same_families(before, after)
 
@@ -28,12 +32,13 @@ proof fn same_families(before: Analysis, after: Analysis, radius: Radius, min_si
   density_ignores_order(poles, shuffled, radius)
   density = Density(poles, radius)
   territories = peaks.Territories(density)
+  patches = origins.count_patches(poles, peaks.assign(poles, density), before.sets)
   families.grouping_ignores_order(
     poles,
     shuffled,
-    peaks.assign(poles, density),
-    peaks.assign(shuffled, density),
-    pole => territories.peak_of(pole),
+    origins.assign(poles, peaks.assign(poles, density), before.sets),
+    origins.assign(shuffled, peaks.assign(shuffled, density), after.sets),
+    pole => origins.origin_of(pole, territories.peak_of(pole), before.sets, patches),
     min_size,
     before.grouping,
     after.grouping,
