@@ -8,6 +8,7 @@ import ./families { MinSize }
 import ./faults { BadSurvey, Fault }
 import ./plot
 import ./report
+import ./sets { NamedSet }
 
 // Plots a survey of faults on a stereonet, and finds its families. FILE, or standard input, is a
 // CSV table with the columns strike (right-hand rule) or dip_direction, dip, and optionally name.
@@ -19,16 +20,27 @@ data Options {
   title: Text = "Fault directions",  // the plot's heading
   radius: Radius = 20.0,             // the radius of the counting circle
   min_size: MinSize = 5,             // the fewest faults that make a family
+  sets: List<cli.AnyText>,           // name a set, as NAME:STRIKE/DIP[SIDE][:CONE]
 }
 
 type Format = svg | text
 
 Options is cli.Cli {
-  file as "FILE", format as "--format", out as "-o --out FILE", radius as "--radius DEGREES"
+  file as "FILE",
+  format as "--format",
+  out as "-o --out FILE",
+  radius as "--radius DEGREES",
+  sets as "--set SET"
 }
 
 // Each case holds the message for the user.
-type Failure = bad_survey(Text) | read_failed(Text) | write_failed(Text)
+type Failure = bad_set(Text) | bad_survey(Text) | read_failed(Text) | write_failed(Text)
+
+fn read_sets(options: [cli.AnyText]) -> List<NamedSet> {
+  sets.parse(options.map(option => option.text())) catch bad {
+    fail Failure.bad_set("--set \"{bad.option}\": {bad.problem.message}")
+  }
+}
 
 fn read_survey(file: Path?) -> List<Fault> {
   bytes = io.reader_or_stdin(file).read_all() catch e { fail Failure.read_failed("{e}") }
@@ -60,8 +72,9 @@ fn write_output(output: Str, out: Path?) {
 }
 
 fn run(options: Options) {
+  named_sets = read_sets(options.sets)
   survey = read_survey(options.file?.path())
-  findings = analysis.analyze(survey, options.radius, options.min_size)
+  findings = analysis.analyze(survey, options.radius, options.min_size, named_sets)
   output = match options.format {
     :svg => plot.draw(findings, options.title)
     :text => report.write(findings)
@@ -78,6 +91,7 @@ fn main() -> u8 {
   options = cli.read<Options>("stereonet") catch e { return cli.report(e) }
   run(options) catch failure {
     return match failure {
+      :bad_set(message) => report_error(2, message)
       :bad_survey(message) => report_error(1, message)
       :read_failed(message) => report_error(2, message)
       :write_failed(message) => report_error(3, message)

@@ -14,10 +14,13 @@ pub fn write(analysis: Analysis) -> Text {
       none => "too diffuse for an average plane"
     }
 
+    heading = match family.origin {
+      :named(name) => "{family_name(position)} ({printf.replace_control_chars(name)})"
+      :found(_, _) => family_name(position)
+    }
+
     size = family.members.size.with_noun("fault")
-    report.add(
-      "\n{family_name(position)}: {size}, spread {degrees(family.average.spread)}, {plane}\n"
-    )
+    report.add("\n{heading}: {size}, spread {degrees(family.average.spread)}, {plane}\n")
     for member in family.members { report.add(fault_line(analysis.faults[member])) }
   }
 
@@ -29,6 +32,11 @@ pub fn write(analysis: Analysis) -> Text {
     report.add(
       "  {family_name(angle.first)} and {family_name(angle.second)}: {degrees(angle.degrees)}\n"
     )
+  }
+
+  if not analysis.small_sets.is_empty() { report.add("\nSets too small for a family\n") }
+  for set in analysis.small_sets {
+    report.add("  {printf.replace_control_chars(set.name)}: {set.size.with_noun("fault")}\n")
   }
 
   report
