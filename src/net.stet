@@ -42,6 +42,33 @@ pub fn outline(plane: Plane) -> List<Curve> {
   [0.0, 180.0].map(dip_direction => great_circle(Plane { dip_direction, dip: 0.0 }))
 }
 
+// The edge of a cone around a pole. Any of it that's past the rim is a second curve, on the
+// opposite side.
+pub fn cone(center: Pole, degrees: F64) -> List<Curve> {
+  direction = center.plane().dip_direction.to_radians()
+  angle = degrees.to_radians()
+  middle = center.unit.scale(angle.cos())
+  sideways = vec3(-direction.cos(), direction.sin(), 0.0).scale(angle.sin())
+  downward = sideways.cross(center.unit)
+
+  // The margin keeps a cone that only touches the rim in one piece.
+  if middle.z >= downward.z - 1e-12 { return [circle_part(middle, downward, sideways, pi)] }
+
+  to_rim = (-middle.z / downward.z).acos()
+  [
+    circle_part(middle, downward, sideways, to_rim),
+    circle_part(middle.scale(-1.0), downward, sideways, pi - to_rim),
+  ]
+}
+
+// The part of a circle that's within `reach` radians of its lowest point, `middle + downward`.
+fn circle_part(middle: Vec3<F64>, downward: Vec3<F64>, sideways: Vec3<F64>, reach: F64) -> Curve {
+  curve(share => {
+    turn = (2.0 * share - 1.0) * reach
+    middle + downward.scale(turn.cos()) + sideways.scale(turn.sin())
+  })
+}
+
 // The directions that are some degrees away from north.
 fn small_circle(degrees: F64) -> Curve {
   radius = degrees.to_radians().sin()

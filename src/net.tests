@@ -67,3 +67,10 @@ test "an arc between opposite rims is in two pieces" {
   expect arc(pole(90, 60), pole(270, 60)).size == 2
   expect arc(pole(90, 30), pole(270, 30)).size == 1
 }
+
+test "a cone is in two pieces just when it crosses the rim" {
+  for degrees in 1..=45 {
+    expect cone(pole(7 * degrees, 90 - degrees), F64(degrees)).size == 1
+    expect cone(pole(7 * degrees, 91 - degrees), F64(degrees)).size == 2
+  }
+}

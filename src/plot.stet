@@ -5,6 +5,7 @@ import ./analysis { Analysis }
 import ./canvas {
   center, faint_ink, family_color, ink, on_page, paper, path_data, pixels, radius, text_at,
 }
+import ./cones
 import ./contours { Samples }
 import ./legend
 import ./net
@@ -33,7 +34,7 @@ pub fn draw(analysis: Analysis, title: Str) -> Text {
     {shading.draw(samples, levels)}
     {grid()}
     {compass()}
-    {planes.lines}
+    {cones.draw(analysis)}{planes.lines}
     {poles(analysis)}
     {planes.marks}
     {side.marks}
