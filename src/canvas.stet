@@ -37,6 +37,7 @@ pub fn path_data(curves: [Curve]) -> Text {
 pub table Style    | size: Int | weight: Str | anchor: Str {
   title            | 26        | "bold"      | "start"
   heading          | 15        | "bold"      | "start"
+  name             | 14        | "bold"      | "start"
   body             | 14        | "normal"    | "start"
   note             | 12        | "normal"    | "start"
   centered_heading | 15        | "bold"      | "middle"

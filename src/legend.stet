@@ -1,8 +1,9 @@
 // The column of keys and tables beside the net.
 import markup
 import vectors { Vec2, vec2 }
-import ./analysis { Analysis }
+import ./analysis { Analysis, SmallSet }
 import ./canvas { Style, faint_ink, family_color, ink, paper, text_at }
+import ./cones
 import ./families { Grouping }
 import ./overlay { diamond, tag }
 import ./shading
@@ -22,9 +23,11 @@ pub type Legend { pub readonly marks: Html = "", pub readonly bottom: F64 = 84.0
 pub fn draw(analysis: Analysis, levels: [F64]) -> Legend {
   var legend = Legend {}
   legend.add_families(analysis.grouping)
+  if not analysis.small_sets.is_empty() { legend.add_small_sets(analysis.small_sets) }
   if not analysis.angles.is_empty() { legend.add_angles(analysis) }
   legend.add_density(levels, analysis.density.radius)
   legend.add_symbols()
+  if not analysis.sets.is_empty() { legend.add_cone_symbols() }
 
   strays = analysis.grouping.scattered.map(at => analysis.faults[at].name)
   if not strays.is_empty() { legend.add_scattered(strays) }
@@ -57,10 +60,30 @@ fn Legend.add_families(edit self, grouping: Grouping) {
       none => "too diffuse for an average plane"
     }
 
-    @add_line(27.0, indent, :body, plane)
-    @add_tag(position)
+    match family.origin {
+      :named(name) => {
+        @add_line(27.0, indent, :name, name)
+        @add_tag(position)
+        @add_line(18.0, indent, :body, plane)
+      }
+      :found(_, _) => {
+        @add_line(27.0, indent, :body, plane)
+        @add_tag(position)
+      }
+    }
+
     size = family.members.size.with_noun("fault")
     @add_line(16.0, indent, :note, "{size}, spread {degrees(family.average.spread)}")
+  }
+}
+
+// A count has its own line, so that a long name can't push it off the page.
+fn Legend.add_small_sets(edit self, sets: [SmallSet]) {
+  @add_heading("Sets too small for a family")
+  for set in sets {
+    @add_line(24.0, indent, :name, set.name)
+    @add_outline(cones.small_set_color)
+    @add_line(16.0, indent, :note, set.size.with_noun("fault"))
   }
 }
 
@@ -107,6 +130,17 @@ fn Legend.add_symbols(edit self) {
   @add_stroke(family_color(0), 2.4, "none")
   @add_line(21.0, indent, :note, "Angle between two planes, from pole to pole")
   @add_stroke(ink, 1.0, "5 4")
+}
+
+fn Legend.add_cone_symbols(edit self) {
+  @add_line(21.0, indent, :note, "Cone of a named set, in its family's color")
+  @add_outline(family_color(0))
+  @add_line(21.0, indent, :note, "Cone of a set too small for a family")
+  @add_outline(cones.small_set_color)
+}
+
+fn Legend.add_outline(edit self, color: Str) {
+  @marks.add(cones.outline("M{left + 1.0} {@symbol_spot().y}h30", color))
 }
 
 fn Legend.add_dot(edit self, fill: Str, outline: Str) {

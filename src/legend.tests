@@ -2,12 +2,13 @@ import random
 import ./analysis { analyze }
 import ./picture { Picture }
 import ./plot
-import ./samples { crowded, evenly_spread, faults_of, pole, ring }
+import ./samples { crowded, evenly_spread, faults_of, pole, ring, set }
+import ./sets { NamedSet }
 import ./sphere { Pole }
 
 // The words in the legend, in the order that they're written, with a bar after each label.
-fn words_for(poles: [Pole], radius: F64 = 20.0) -> Text {
-  legend = draw(analyze(faults_of(poles), radius, 5), [1.0])
+fn words_for(poles: [Pole], radius: F64 = 20.0, sets: [NamedSet] = []) -> Text {
+  legend = draw(analyze(faults_of(poles), radius, 5, sets), [1.0])
   var words = ""
   for piece in legend.marks.text().split_text("</text>") {
     if piece.cut_last('>').1 is some(label) { words.add("{label}|") }
@@ -75,4 +76,18 @@ test "the page grows to hold twelve families, and the angles between eight" {
   texts = drawn.elements.filter(it => it.name == "text")
   expect texts.count(it => it.has("font-size", "14") and it.has("text-anchor", "middle")) == 28
   expect texts.all(it => it.spot().y < drawn.elements[0].number("height"))
+}
+
+test "the legend names each set, counts those that are too small, and explains the cones" {
+  poles = List.filled(9, pole(90, 90)) + List.filled(8, pole(90, 40)) + [pole(225, 50)]
+  sets = [set("lone", 225, 50, 5), set("east", 90, 45, 10), set("border", 0, 60, 5)]
+  words = words_for(poles, sets: sets)
+  expect words.starts_with("Families|strike 000°, vertical|F1|9 faults, spread 0°|")
+  expect words.contains("|east|F2|strike 000°, dip 40° E|8 faults, spread 0°|")
+  expect words.contains("|Sets too small for a family|border|0 faults|lone|1 fault|")
+  expect words.contains("|Cone of a named set") and words.contains("|Cone of a set too small")
+}
+
+test "with no sets, the legend doesn't mention them" {
+  expect not words_for(List.filled(9, pole(90, 90))).lower_ascii().contains("set")
 }

@@ -2,7 +2,7 @@ import random
 import ./analysis { analyze }
 import ./faults { Fault }
 import ./picture { Picture }
-import ./samples { Reading, Survey, cluster, crowded, faults_of, noise, pole }
+import ./samples { Reading, Survey, cluster, crowded, faults_of, noise, pole, set }
 import ./sphere { Plane, Pole }
 
 fn plot_of(poles: [Pole]) -> Text { draw(analyze(faults_of(poles), 20.0, 5), "Test") }
@@ -29,6 +29,13 @@ test "a name can't add markup" {
   fault = Fault { name: "</title><script>\u{1}", plane: Plane { dip_direction: 0.0, dip: 0.0 } }
   svg = draw(analyze([fault], 20.0, 5), "<script>")
   expect not svg.contains("<script") and not svg.contains("\u{1}")
+}
+
+test "nor can a set's name, with a family or without" {
+  sets = [set("</text><script>&\u{1}\u{ffff}", 0, 0, 20)]
+  svg = draw(analyze(faults_of([pole(0, 0)]), 20.0, each(1, 2), sets), "Test")
+  expect svg.contains("&lt;script&gt;&amp;")
+  expect not svg.contains("<script") and not svg.contains("\u{1}") and not svg.contains("\u{ffff}")
 }
 
 // Repeated readings make the sharpest peaks, and often lie exactly on the rim or at the center.
