@@ -1,5 +1,6 @@
 // Finds room on the page for labels.
 import vectors { Vec2, vec2 }
+import ./canvas { center, radius }
 
 // The distances, in pixels, beyond which more room doesn't help.
 const room_from_labels = 32.0
@@ -27,4 +28,94 @@ fn room(spot: Vec2<F64>, others: [Vec2<F64>], enough: F64) -> F64 {
   }
 
   nearest_squared.sqrt()
+}
+
+// Some words in a box with round ends.
+pub data Label {
+  words: Text,
+  fill: Text,
+  color: Text,
+  spot: Vec2<F64>,
+  choices: List<Vec2<F64>>,      // the spots that it was first placed among
+  avoids: List<Vec2<F64>> = [],  // points on the planes that it mustn't seem to name
+  pole: Vec2<F64>? = none,       // the average pole that it names
+}
+
+pub fn width_of(words: Str) -> F64 { 12.0 + 7.0 * F64(words.char_count()) }
+
+pub const half_height = 9.5
+
+// In pixels: how far a label may move, and the space that it leaves around itself if it does.
+const reach = 88
+const margin = 2.0
+
+const diamond_radius = 11.0
+
+// Moves each label that covers a dot to clear space nearby, if there is any. This comes after they
+// have all been placed, so that a move doesn't change where the others go.
+pub fn uncover(edit labels: [Label], dots: [Vec2<F64>], dot_radius: F64) {
+  for at in 0..labels.size {
+    outline = labels[at].outline()
+    if not dots.any(dot => outline.gap_to(dot) < dot_radius) { continue }
+    labels[at].spot = clear_spot(at, labels, dots, dot_radius) else continue
+  }
+}
+
+fn clear_spot(at: Int, labels: [Label], dots: [Vec2<F64>], dot_radius: F64) -> Vec2<F64>? {
+  label = labels[at]
+  home = Outline { ..label.outline(), middle: label.pole else label.spot }
+  near_dots = dots.filter(dot => home.gap_to(dot) < F64(reach) + dot_radius + margin)
+  others = (labels[..at] + labels[at + 1..]).map(other => other.outline())
+  diamonds = labels.filter_map(other => other.pole)
+
+  for spot in nearby(label.choices, home.middle) + nearby(grid_around(home.middle), home.middle) {
+    moved = Outline { ..home, middle: spot }
+    is_clear = moved.is_inside_rim()
+      and others.all(other => moved.gap_between(other) >= margin)
+      and diamonds.all(diamond => moved.gap_to(diamond) >= diamond_radius + margin)
+      and label.avoids.all(point => moved.gap_to(point) >= margin)
+      and near_dots.all(dot => moved.gap_to(dot) >= dot_radius + margin)
+    if is_clear { return spot }
+  }
+
+  none
+}
+
+// The spots that are within reach, nearest first.
+fn nearby(spots: [Vec2<F64>], home: Vec2<F64>) -> List<Vec2<F64>> {
+  spots
+    .filter(spot => (spot - home).length() <= F64(reach))
+    .sorted_by(spot => (spot - home).length())
+}
+
+fn grid_around(home: Vec2<F64>) -> List<Vec2<F64>> {
+  var spots = List<Vec2<F64>>()
+  for y in -reach..=reach by 4 {
+    for x in -reach..=reach by 4 { spots.push(home + vec2(F64(x), F64(y))) }
+  }
+
+  spots
+}
+
+// A label's box is all that's within `half_height` of a level line, `half_length` each way.
+data Outline { middle: Vec2<F64>, half_length: F64 }
+
+fn Label.outline(self) -> Outline {
+  Outline { middle: @spot, half_length: width_of(@words) / 2.0 - half_height }
+}
+
+// It's negative for a point inside.
+fn Outline.gap_to(self, point: Vec2<F64>) -> F64 {
+  past_end = max((point.x - @middle.x).abs() - @half_length, 0.0)
+  vec2(past_end, point.y - @middle.y).length() - half_height
+}
+
+fn Outline.gap_between(self, other: Outline) -> F64 {
+  both = Outline { ..self, half_length: @half_length + other.half_length }
+  both.gap_to(other.middle) - half_height
+}
+
+fn Outline.is_inside_rim(self) -> Bool {
+  offset = @middle - center
+  vec2(offset.x.abs() + @half_length, offset.y).length() + half_height <= radius
 }

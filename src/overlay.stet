@@ -4,7 +4,7 @@ import math { tau }
 import vectors { Vec2, vec2 }
 import ./analysis { Analysis, Angle }
 import ./canvas { center, family_color, ink, on_page, path_data, pixels, radius, text_at }
-import ./labels { Layout }
+import ./labels { Label, Layout, half_height }
 import ./net { Curve }
 import ./sphere { Pole }
 import ./wording { degrees, family_name }
@@ -15,33 +15,40 @@ const max_joined_families = 4
 // The lines go under the poles' dots, and the marks go over them.
 pub data Overlay { lines: Html = "", marks: Html = "" }
 
+// The labels may still move, so they aren't drawn yet.
+data Draft { lines: Html = "", labels: List<Label> = [] }
+
 pub fn draw(analysis: Analysis) -> Overlay {
   averages =
     analysis.averages().map(((family, pole)) => (family, among_dots(analysis, family, pole)))
-  var overlay = Overlay {}
-  var layout = Layout {
-    dots: analysis.faults.map(fault => on_page(net.place(fault.plane.pole()))),
-    labels: averages.map(((_, pole)) => on_page(net.place(pole))),
-  }
+  dots = analysis.faults.map(fault => on_page(net.place(fault.plane.pole())))
+  var draft = Draft {}
+  var layout = Layout { dots, labels: averages.map(((_, pole)) => on_page(net.place(pole))) }
 
   joined = averages.first_items(max_joined_families)
   for angle in analysis.angles {
     (_, from) = joined.first_where(((family, _)) => family == angle.first) else continue
     (_, to) = joined.first_where(((family, _)) => family == angle.second) else continue
-    overlay.add_angle(edit layout, net.arc(from, to), angle)
+    draft.add_angle(edit layout, net.arc(from, to), angle)
   }
 
-  for (family, pole) in averages { overlay.add_plane(edit layout, family, pole) }
+  for (family, pole) in averages {
+    others = points_on_planes(averages.filter(((other, _)) => other != family))
+    draft.add_plane(edit layout, family, pole, others)
+  }
 
   // A pole's tag would seem to name any plane that it landed on, so it avoids them as it does dots.
-  for (_, pole) in averages {
-    for curve in net.outline(pole.plane()) {
-      layout.dots.extend(curve.points.map(point => on_page(point)))
-    }
-  }
+  planes = points_on_planes(averages)
+  layout.dots.extend(planes)
+  for (family, pole) in averages { draft.add_pole(edit layout, family, pole, planes) }
 
-  for (family, pole) in averages { overlay.add_pole(edit layout, family, pole) }
-  overlay
+  labels.uncover(edit draft.labels, dots, canvas.dot_radius(dots.size))
+  Overlay { lines: draft.lines, marks: draft.marks() }
+}
+
+fn points_on_planes(averages: [(Int, Pole)]) -> List<Vec2<F64>> {
+  curves = averages.flat_map(((_, pole)) => net.outline(pole.plane()))
+  curves.flat_map(curve => curve.points.map(point => on_page(point)))
 }
 
 // A vertical plane's pole could go on either rim. This picks the one with most of its family's
@@ -53,30 +60,46 @@ fn among_dots(analysis: Analysis, family: Int, average: Pole) -> Pole {
   if 2 * near_other > members.size { other } else { average }
 }
 
-fn Overlay.add_angle(edit self, edit layout: Layout, arc: [Curve], angle: Angle) {
+fn Draft.add_angle(edit self, edit layout: Layout, arc: [Curve], angle: Angle) {
   @lines.add("<path d='{path_data(arc)}' fill='none' stroke='{ink}' stroke-dasharray='5 4'/>\n")
 
   // An arc that crosses the rim is hard to follow, so the label names its ends.
   words = "{family_name(angle.first)}–{family_name(angle.second)} {degrees(angle.degrees)}"
   longest = arc.max_by(piece => piece.span()) else panic("an arc has a piece")
-  @marks.add(tag(layout.place(spots_along(longest)), words, "white", ink))
+  choices = spots_along(longest)
+  @labels.push(Label { words, fill: "white", color: ink, spot: layout.place(choices), choices })
 }
 
-fn Overlay.add_plane(edit self, edit layout: Layout, family: Int, pole: Pole) {
+fn Draft.add_plane(edit self, edit layout: Layout, family: Int, pole: Pole, avoids: [Vec2<F64>]) {
   color = family_color(family)
   outline = net.outline(pole.plane())
   @lines.add(
     "<path class='plane' d='{path_data(outline)}' fill='none' stroke='{color}' stroke-width='2.4'/>\n"
   )
 
-  @marks.add(tag(layout.place(spots_along(outline[0])), family_name(family), color, "white"))
+  words = family_name(family)
+  choices = spots_along(outline[0])
+  spot = layout.place(choices)
+  @labels.push(Label { words, fill: color, color: "white", spot, choices, avoids })
 }
 
-fn Overlay.add_pole(edit self, edit layout: Layout, family: Int, pole: Pole) {
+fn Draft.add_pole(edit self, edit layout: Layout, family: Int, pole: Pole, avoids: [Vec2<F64>]) {
+  words = family_name(family)
   color = family_color(family)
-  spot = on_page(net.place(pole))
-  @marks.add(diamond(spot, color))
-  @marks.add(tag(layout.place(spots_around(spot)), family_name(family), "white", color))
+  marked = on_page(net.place(pole))
+  choices = spots_around(marked)
+  spot = layout.place(choices)
+  @labels.push(Label { words, fill: "white", color, spot, choices, avoids, pole: marked })
+}
+
+fn Draft.marks(self) -> Html {
+  var marks: Html = ""
+  for label in @labels {
+    if label.pole is some(pole) { marks.add(diamond(pole, label.color)) }
+    marks.add(tag(label.spot, label.words, label.fill, label.color))
+  }
+
+  marks
 }
 
 // From the middle of the curve outward.
@@ -108,9 +131,10 @@ pub fn diamond(spot: Vec2<F64>, color: Str) -> Html {
 }
 
 pub fn tag(spot: Vec2<F64>, words: Str, fill: Str, color: Str) -> Html {
-  width = 12.0 + 7.0 * F64(words.char_count())
+  width = labels.width_of(words)
+  top = spot.y - half_height
   """
-    <rect x="{pixels(spot.x - width / 2.0)}" y="{pixels(spot.y - 9.5)}" width="{width}" height="19"
+    <rect x="{pixels(spot.x - width / 2.0)}" y="{pixels(top)}" width="{width}" height="19"
       rx="9.5" fill="{fill}" stroke="{color}" stroke-width="0.8"/>
     {text_at(spot + vec2(0.0, 4.3), :tag, words, color)}
     """

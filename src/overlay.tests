@@ -1,6 +1,7 @@
 import random
 import ./analysis { analyze }
-import ./picture { Element, Picture, point }
+import ./faults
+import ./picture { Element, Picture, Tag, point }
 import ./plot
 import ./samples { Reading, Survey, crowded, faults_of, pole, ring }
 
@@ -67,6 +68,15 @@ fn is_on(points: [Vec2<F64>], spot: Vec2<F64>) -> Bool {
   points.any(it => (it - spot).length() < 0.3)
 }
 
+// A tag is on its line, or else it's in clear space near a spot on the line where it hid a dot.
+fn labels_line(label: Tag, points: [Vec2<F64>], drawn: Picture) -> Bool {
+  if is_on(points, label.spot) { return true }
+  dots = drawn.dots()
+  near =
+    points.filter(spot => (spot - label.spot).length() < 89.0).map(spot => Tag { ..label, spot })
+  not dots.any(dot => label.touches(dot)) and near.any(was => dots.any(dot => was.touches(dot)))
+}
+
 // Each average plane is drawn whole, and it and its pole have their family's color and name.
 fn check_planes(analysis: Analysis, drawn: Picture) {
   averages = analysis.averages()
@@ -94,7 +104,7 @@ fn check_planes(analysis: Analysis, drawn: Picture) {
 
     [on_plane] = tags.filter(it => it.words == name and it.fill == color) else panic("one tag")
     [by_pole] = tags.filter(it => it.words == name and it.ink == color) else panic("one tag")
-    expect is_on(points, on_plane.spot)
+    expect labels_line(on_plane, points, drawn)
     expect (by_pole.spot - middle_of(diamonds[at])).length() < 89.0
   }
 }
@@ -131,9 +141,8 @@ fn check_arcs(analysis: Analysis, drawn: Picture) {
       expect degrees_along(between[0], drawn).is_near(angle, 0.5)
 
       words = "F{averages[first].0 + 1}–F{averages[second].0 + 1} {angle.round()}°"
-      expect labels.any(
-        it => it.words == words and between[0].pieces().any(piece => is_on(piece, it.spot))
-      )
+      points = between[0].pieces().flat_map(piece => piece)
+      expect labels.any(it => it.words == words and labels_line(it, points, drawn))
     }
   }
 }
@@ -168,4 +177,21 @@ test "arcs join poles that are on the rim, at the center or at right angles" {
 test "any survey's planes and arcs are drawn where they are" (survey: Survey) {
   set_time_limit(120s)
   check_overlay(analyze(survey.faults(), F64(survey.radius), survey.min_size))
+}
+
+test "and so are those of named families" (survey: Survey) {
+  set_time_limit(120s)
+  check_overlay(analyze(survey.faults(), F64(survey.radius), survey.min_size, survey.sets()))
+}
+
+const rift: [u8] = embed "../examples/rift.csv"
+
+test "no label hides a pole in the rift example" {
+  analysis = analyze(faults.parse(faults.decode(rift)), 20.0, 5)
+  check_overlay(analysis)
+
+  drawn = Picture.of(plot.draw(analysis, "Test"))
+  dots = drawn.dots()
+  expect dots.size == 156
+  expect drawn.tags().filter(it => dots.any(dot => it.touches(dot))).is_empty()
 }

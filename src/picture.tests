@@ -93,7 +93,24 @@ pub fn winding(curves: [List<Vec2<F64>>], spot: Vec2<F64>) -> Int {
 }
 
 // Some words in a rounded box.
-pub data Tag { words: Text, spot: Vec2<F64>, fill: Text, ink: Text }
+pub data Tag { words: Text, spot: Vec2<F64>, size: Vec2<F64>, fill: Text, ink: Text }
+
+// Whether a tag overlaps a dot. Both were rounded to a tenth of a pixel, so a near miss counts.
+pub fn Tag.touches(self, dot: Element) -> Bool {
+  straight = (@size.x - @size.y) / 2.0
+  nearest = vec2(dot.spot().x.clamp(@spot.x - straight, @spot.x + straight), @spot.y)
+  (dot.spot() - nearest).length() < @size.y / 2.0 + dot.number("r") + 0.2
+}
+
+// A fault's dot is a circle with a title.
+pub fn Picture.dots(self) -> List<Element> {
+  var dots = List<Element>()
+  for at, element in @elements {
+    if element.name == "circle" and @elements[at + 1].name == "title" { dots.push(element) }
+  }
+
+  dots
+}
 
 pub fn Picture.tags(self) -> List<Tag> {
   var tags = List<Tag>()
@@ -103,6 +120,7 @@ pub fn Picture.tags(self) -> List<Tag> {
     tags.push(Tag {
       words: label.text,
       spot: box.spot(),
+      size: vec2(box.number("width"), box.number("height")),
       fill: box.get("fill"),
       ink: label.get("fill"),
     })

@@ -87,9 +87,7 @@ fn poles(analysis: Analysis) -> Html {
 
 // A browser shows a dot's title when the pointer rests on it.
 fn dots(analysis: Analysis, members: [Int], group: Str, fill: Str, outline: Str) -> Html {
-  // Dots shrink in a large survey, or they would hide the shading.
-  size = (48.0 / F64(analysis.faults.size).sqrt()).clamp(0.1, 4.0).round_to(2)
-
+  size = canvas.dot_radius(analysis.faults.size)
   var circles: Html = ""
   for member in members {
     fault = analysis.faults[member]
