@@ -49,3 +49,9 @@ test "an outline has its family's color, even with no plane, or is gray for too 
   expect outlines_in(drawn).map(it => it.get("stroke")) == [drawn.color_of("F2"), "#777777"]
   expect drawn.elements.count(it => it.has("class", "plane")) == 1
 }
+
+test "a plane's label doesn't hide a narrow cone at the middle of that plane" {
+  drawn = picture_of([set("narrow", 20, 60, 1)])
+  edge = outlines_in(drawn)[0].pieces()[0]
+  expect drawn.tags().all(tag => edge.all(spot => (spot - tag.spot).length() > tag.size.x / 2.0))
+}

@@ -25,6 +25,10 @@ pub fn draw(analysis: Analysis) -> Overlay {
   var draft = Draft {}
   var layout = Layout { dots, labels: averages.map(((_, pole)) => on_page(net.place(pole))) }
 
+  // A label could hide the whole of a narrow cone, so it avoids their edges as it does dots.
+  edges = analysis.sets.flat_map(set => net.cone(set.pole, F64(set.cone)))
+  layout.dots.extend(points_on(edges))
+
   joined = averages.first_items(max_joined_families)
   for angle in analysis.angles {
     (_, from) = joined.first_where(((family, _)) => family == angle.first) else continue
@@ -47,7 +51,10 @@ pub fn draw(analysis: Analysis) -> Overlay {
 }
 
 fn points_on_planes(averages: [(Int, Pole)]) -> List<Vec2<F64>> {
-  curves = averages.flat_map(((_, pole)) => net.outline(pole.plane()))
+  points_on(averages.flat_map(((_, pole)) => net.outline(pole.plane())))
+}
+
+fn points_on(curves: [Curve]) -> List<Vec2<F64>> {
   curves.flat_map(curve => curve.points.map(point => on_page(point)))
 }
 
