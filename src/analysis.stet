@@ -42,6 +42,15 @@ pub fn analyze(
   claim every family in result.grouping.families { family.members.size >= min_size }
   claim is_largest_first(result.grouping.families)
 
+  // A named family has only faults that its cone holds, and a found one has none that any cone
+  // does.
+  claim identical(result.sets[..], sets)
+  claim every family in result.grouping.families {
+    every row, pole in poles_of(faults) {
+      if family.members.has(row) { respects_cones(family.origin, pole, sets) }
+    }
+  }
+
   // A family's average plane and spread come from its own faults, and the density from all of them.
   claim every family in result.grouping.families { has_own_average(family, poles_of(faults)) }
   claim identical(result.density, Density(poles_of(faults), radius))
@@ -67,6 +76,17 @@ pub fn analyze(
   }
 }
 
+spec fn respects_cones(origin: Origin, pole: Pole, sets: [NamedSet]) -> Bool {
+  match origin {
+    :named(name) => any set in sets { set.name == name and is_in_cone(pole, set) }
+    :found(_, _) => every set in sets { not is_in_cone(pole, set) }
+  }
+}
+
+spec fn is_in_cone(pole: Pole, set: NamedSet) -> Bool {
+  set.pole.angle_to(pole).round_to(8) <= F64(set.cone)
+}
+
 fn too_small(sets: [NamedSet], assigned: [Origin?], min_size: MinSize) -> List<SmallSet> {
   var small = List<SmallSet>()
   for set in sets {
@@ -77,22 +97,24 @@ fn too_small(sets: [NamedSet], assigned: [Origin?], min_size: MinSize) -> List<S
   small.sorted_by(set => set.name)
 }
 
-// The order of the rows changes no family's number, members, average plane or spread.
+// The order of the rows and of the sets changes no family's number, members, plane or spread.
 pub proof fn analysis_ignores_order(
   faults: [Fault],
   shuffled: [Fault],
+  sets: [NamedSet],
+  reordered: [NamedSet],
   radius: Radius,
   min_size: MinSize,
 ) {
-  require faults.size > 0, is_permutation(faults, shuffled)
+  require faults.size > 0, is_permutation(faults, shuffled), is_permutation(sets, reordered)
 
-  claim if analyze(faults, radius, min_size) returns before
-      and analyze(shuffled, radius, min_size) returns after {
+  claim if analyze(faults, radius, min_size, sets) returns before
+      and analyze(shuffled, radius, min_size, reordered) returns after {
     have_same_families(before, after)
   }
 
-  if analyze(faults, radius, min_size) returns before
-      and analyze(shuffled, radius, min_size) returns after {
+  if analyze(faults, radius, min_size, sets) returns before
+      and analyze(shuffled, radius, min_size, reordered) returns after {
     same_families(before, after, radius, min_size)
   }
 }
@@ -100,11 +122,13 @@ pub proof fn analysis_ignores_order(
 spec fn have_same_families(before: Analysis, after: Analysis) -> Bool {
   others = after.grouping.families
   before.grouping.families.size == others.size and every at, family in before.grouping.families {
-    identical(family.average, others[at].average) and every row, fault in before.faults {
-      every new_row, moved in after.faults {
-        if identical(fault, moved) { family.members.has(row) == others[at].members.has(new_row) }
+    family.origin == others[at].origin
+      and identical(family.average, others[at].average)
+      and every row, fault in before.faults {
+        every new_row, moved in after.faults {
+          if identical(fault, moved) { family.members.has(row) == others[at].members.has(new_row) }
+        }
       }
-    }
   }
 }
 

@@ -36,6 +36,8 @@ pub spec fn under(origin: Origin, origins: [Origin?]) -> [Int] {
     result.has(pole) == (0 <= pole < origins.size and origins[pole] == origin)
   }
 
+  claim every pole in result { 0 <= pole < origins.size }
+
   if origins.is_empty() { return [] }
   last = origins.size - 1
   if origins[last] == origin {
@@ -80,6 +82,8 @@ pub fn group(poles: [Pole], origins: [Origin?], min_size: MinSize) -> Grouping {
     invariant every k, family in families {
       family.origin == by_origin[k].origin and family.members == by_origin[k].members
     }
+
+    invariant every k in families.size..at { by_origin[k].members.size < min_size }
 
     if set.members.size >= min_size {
       prove families.size == at by { prove by_origin[families.size].members.size >= min_size }

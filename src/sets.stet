@@ -28,6 +28,14 @@ pub data BadSet { option: Text, problem: Problem }
 
 // Reads the value of each `--set`.
 pub fn parse(options: [Text]) -> List<NamedSet> {
+  // No option is skipped, and a name stands for just one set.
+  claim if succeeds { result.size == options.size }
+  claim if succeeds {
+    every later in 0..result.size {
+      every earlier in 0..later { result[earlier].name != result[later].name }
+    }
+  }
+
   var sets = List<NamedSet>()
   for option in options {
     set = parse_set(option) catch problem { fail BadSet { option, problem } }

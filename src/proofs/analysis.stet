@@ -1,4 +1,4 @@
-// Why the order of the rows changes no family.
+// Why the order of the rows and of the sets changes no family.
 part of analysis
 
 // Whether the density and the families came from these faults, by the steps that the lemmas cover.
@@ -31,18 +31,45 @@ proof fn same_families(before: Analysis, after: Analysis, radius: Radius, min_si
   // The density is the same, so each pole is under the same peak.
   density_ignores_order(poles, shuffled, radius)
   density = Density(poles, radius)
-  territories = peaks.Territories(density)
-  patches = origins.count_patches(poles, peaks.assign(poles, density), before.sets)
+  found = peaks.assign(poles, density)
+  found_again = peaks.assign(shuffled, density)
+
+  // So each pole has the same origin, in any row of either list.
+  first = origins.Inputs { poles, peaks: found, sets: before.sets }
+  second = origins.Inputs { poles: shuffled, peaks: found_again, sets: after.sets }
+  assigned = origins.assign(poles, found, before.sets)
+  moved = origins.assign(shuffled, found_again, after.sets)
+  origins.origins_ignore_order(
+    first,
+    first,
+    pole => value_for(pole, poles, found),
+    assigned,
+    assigned,
+  )
+  origins.origins_ignore_order(
+    first,
+    second,
+    pole => value_for(pole, poles, found),
+    assigned,
+    moved,
+  )
+
   families.grouping_ignores_order(
     poles,
     shuffled,
-    origins.assign(poles, peaks.assign(poles, density), before.sets),
-    origins.assign(shuffled, peaks.assign(shuffled, density), after.sets),
-    pole => origins.origin_of(pole, territories.peak_of(pole), before.sets, patches),
+    assigned,
+    moved,
+    pole => value_for(pole, poles, assigned),
     min_size,
     before.grouping,
     after.grouping,
   )
+}
+
+// The peak or the origin in the first row that has this pole.
+spec fn value_for<T: Exact>(pole: Pole, poles: [Pole], values: [T?]) -> T? {
+  row = poles.find_where(other => identical(other, pole)) else return none
+  if row < values.size { values[row] } else { none }
 }
 
 // If each fault keeps its pole, shuffling the faults only shuffles the poles.

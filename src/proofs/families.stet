@@ -31,6 +31,33 @@ proof fn copies_under(
   }
 }
 
+proof fn same_poles_under(
+  origin: Origin,
+  poles: [Pole],
+  shuffled: [Pole],
+  origins: [Origin?],
+  shuffled_origins: [Origin?],
+  origin_of: fn(Pole) -> Origin?,
+) {
+  require is_permutation(poles, shuffled)
+  require origins.size == poles.size, every at, pole in poles { origins[at] == origin_of(pole) }
+  require shuffled_origins.size == shuffled.size,
+    every at, pole in shuffled { shuffled_origins[at] == origin_of(pole) }
+
+  claim under(origin, origins).size == under(origin, shuffled_origins).size
+  claim is_permutation(
+    under(origin, origins).map(member => poles[member]),
+    under(origin, shuffled_origins).map(member => shuffled[member]),
+  )
+
+  copies_under(origin, poles, origins, origin_of)
+  copies_under(origin, shuffled, shuffled_origins, origin_of)
+  permutation_size(
+    under(origin, origins).map(member => poles[member]),
+    under(origin, shuffled_origins).map(member => shuffled[member]),
+  )
+}
+
 // If a pole's origin depends only on its direction, shuffling the poles gives the same families.
 pub proof fn grouping_ignores_order(
   poles: [Pole],
@@ -65,12 +92,7 @@ pub proof fn grouping_ignores_order(
         under(origin, shuffled_origins).map(member => shuffled[member]),
       )
   } by {
-    copies_under(origin, poles, origins, origin_of)
-    copies_under(origin, shuffled, shuffled_origins, origin_of)
-    permutation_size(
-      under(origin, origins).map(member => poles[member]),
-      under(origin, shuffled_origins).map(member => shuffled[member]),
-    )
+    same_poles_under(origin, poles, shuffled, origins, shuffled_origins, origin_of)
   }
 
   // So the same origins have families, and they're ranked alike.
