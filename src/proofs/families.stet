@@ -18,16 +18,8 @@ proof fn copies_under(
 
   if not poles.is_empty() {
     last = poles.size - 1
-    earlier = under(origin, origins[..last]).map(member => poles[..last][member])
     copies_under(origin, poles[..last], origins[..last], origin_of)
     prove identical(poles, poles[..last] + [poles[last]])
-    if origins[last] == origin {
-      prove under(origin, origins) == under(origin, origins[..last]) + [last]
-      prove identical(under(origin, origins).map(member => poles[member]), earlier + [poles[last]])
-    } else {
-      prove under(origin, origins) == under(origin, origins[..last])
-      prove identical(under(origin, origins).map(member => poles[member]), earlier)
-    }
   }
 }
 
@@ -100,6 +92,7 @@ pub proof fn grouping_ignores_order(
     any other in after.families { other.rank() == family.rank() }
   }
 
+  // And the shuffle adds no family.
   prove every family in after.families {
     any other in before.families { other.rank() == family.rank() }
   }

@@ -93,11 +93,5 @@ proof fn counted_by_pole(
   if not poles.is_empty() {
     last = poles.size - 1
     counted_by_pole(peak, poles[..last], peaks[..last], sets, peak_of)
-    prove identical(poles, poles[..last] + [poles[last]])
-    prove identical(peaks, peaks[..last] + [peaks[last]])
-    prove peaks.count(other => other == peak)
-      == peaks[..last].count(other => other == peak) + Int(peaks[last] == peak)
-    prove poles.count(pole => peak_of(pole) == peak)
-      == poles[..last].count(pole => peak_of(pole) == peak) + Int(peak_of(poles[last]) == peak)
   }
 }
