@@ -10,7 +10,7 @@ cluster, each family's average plane and the angles between those planes.
     tmp/main examples/rift.csv --title "Main Ethiopian Rift" --out tmp/rift.svg
     tmp/main examples/caldera.csv --format text
 
-Both examples are made up. The rift has a steep family on opposite rims, and the caldera has a ring
+The examples are made up. The rift has a steep family on opposite rims, and the caldera has a ring
 of faults that's too diffuse for an average plane. In a browser, point at a pole to see its name.
 
 A survey is a CSV table, from a file or standard input. It has a `dip` from 0 to 90, a `strike` from
@@ -41,16 +41,46 @@ stops the run, with its line and what's wrong.
 | `--title TEXT` | Sets the plot's heading |
 | `--radius DEGREES` | Sets the counting circle's radius, from 5 to 45 (20 by default) |
 | `--min-size N` | Sets the fewest faults that make a family (5 by default) |
+| `--set NAME:STRIKE/DIP[SIDE][:CONE]` | Names a set of your own, and may be repeated |
 
 It exits with 1 for a mistake in the survey, 2 for a wrong option or a file that can't be read, and
 3 if the output can't be written or would replace a survey. A plot of a million faults takes
 10 to 25 s on four cores.
 
+## Naming your own sets
+
+The faults in examples/wonji.csv dip about 78° east and west. The search merges them, and gives a
+plane that neither set has:
+
+    tmp/main examples/wonji.csv --format text
+
+    F1: 30 faults, spread 13°, average strike 012°, dip 89° ESE
+
+Name the two sets to part them:
+
+    tmp/main examples/wonji.csv --format text --set "Wonji east:012/75E" --set "Wonji west:012/75W"
+
+    F1 (Wonji east): 16 faults, spread 4°, average strike 012°, dip 77° ESE
+    F2 (Wonji west): 14 faults, spread 4°, average strike 193°, dip 78° WNW
+
+Each set needs its own name, with no colon in it. The side is a compass point, as in a survey, and
+without one the right-hand rule holds. A set's *cone* holds the faults within 20° of its plane, or
+any whole number from 1 to 45, as in `--set border:220/70:15`.
+
+- A fault goes to the nearest set whose cone holds it. If several tie, it's scattered.
+- A set with at least `--min-size` faults is a family, whose average plane comes from those faults.
+  A smaller one is listed as too small, and its faults are scattered.
+- The search still runs on the whole survey. A family that it finds loses the faults that any cone
+  holds, and stays only if it keeps more than half of its faults, and at least `--min-size`.
+
+The plot outlines each cone with dashes and dots, in its family's color, or in gray if the set is
+too small. A cone of 1° or 2° is no larger than the diamond on an average pole, which may cover it.
+
 ## How it works
 
 - **Density** counts the poles in a circle on the sphere, with the nearest counting most. It's
   shaded in multiples of an even spread.
-- **A family** is the patch around a prominent peak of the density. Poles outside every patch are
+- **A found family** is the patch around a prominent peak of the density. Poles in no family are
   scattered. Two clusters can merge if they're less than about two radii apart and have few faults,
   and a large one can hide a small one on its flank. A smaller `--radius` separates them, but at 10°
   or less chance alone often makes a small family.
@@ -60,7 +90,7 @@ It exits with 1 for a mistake in the survey, 2 for a wrong option or a file that
 
 ## What's proved, and what's tested
 
-Proved, for every run that finishes, at any `--radius` and `--min-size`:
+Proved, for every run that finishes, at any `--radius` and `--min-size`, and with any sets:
 - A table that's accepted gives as many faults as it has CSV rows under its header. Choosing the
   separator, reading each cell, naming a bad row and refusing a measurement that stray quotes have
   swallowed are only tested.
@@ -69,14 +99,21 @@ Proved, for every run that finishes, at any `--radius` and `--min-size`:
   the strike. All that is to a billionth of a degree. Finding the column, turning letters into a
   bearing, the case of exactly 20° and rounding the answer to ten places are only tested.
 - The analysis puts every fault that it's given in exactly one family, or once among the scattered.
-- A family is all the faults in one peak's patch, and every patch with at least `--min-size` faults
-  is a family. None is smaller, and the largest comes first. Finding the patches is only tested.
+- A named family has only faults that its cone holds, and a found family has none that any cone
+  holds. The formula for a fault's angle to a set is only tested.
+- A set's faults are just those in its cone that are nearer to it than to any other set that holds
+  them. It's a family exactly when it has at least `--min-size`.
+- A found family is all the faults in one peak's patch that no cone holds. A patch makes one exactly
+  when those are more than half of it, and at least `--min-size`. Finding patches is only tested.
+- Families go from the largest down. The order at equal sizes is only tested.
+- If the `--set` options are accepted, there are as many sets as options, and no two have the same
+  name. Reading each option is only tested.
 - A family's average plane and spread come from its own faults, and it has a plane exactly when that
   spread is at most 25°. The density comes from all the faults. The three formulas are only tested.
 - Each pair of families with average planes has exactly one angle, worked out from those two planes,
   and a diffuse family has none. The formula for the angle is only tested.
-- The order of the faults changes neither the density nor any family's number, members, average
-  plane or spread, even in the last digit.
+- The order of the faults and of the sets changes neither the density nor any family's number, name,
+  members, average plane or spread, even in the last digit.
 - Every pole is in the lower hemisphere, and the mesh on which families are found folds opposite
   points into one. Finding a pole's place on that mesh is only tested.
 
@@ -89,10 +126,13 @@ Only tested:
   NOTES.md says how often random directions give a false family.
 - That opposite directions are one pole. On generated surveys and options, steep faults on opposite
   rims make one vertical family, and reading vertical faults from the other side changes no family.
+  A vertical set is the same from either side too.
+- Which sets are listed as too small, and their counts, against a plain model of the rules for sets.
 - The projection, density, contours and angles, against geometry that's worked out separately.
 - That the plot and the report show what the analysis found. Tests read the SVG back, and check the
-  shading against its key, each arc against its two poles, and the dots, planes, grid, compass and
-  table of angles. A script compares the plot with the report on 100,000 faults.
+  shading against its key, each arc against its two poles, and the dots, planes, cones, grid,
+  compass and legend. A script compares the plot with the report on 100,000 faults.
+- That a label that would hide a pole moves to clear space, if there's some nearby.
 - That `--out` never replaces a survey, under each of the headings.
 
 Checked at run time: that the survey is UTF-8, and the range of every number in it and of every

@@ -414,6 +414,20 @@ test "a named family can be too diffuse" with scenarios {
   check_report("--set fan:0/50:45", input, report)
 }
 
+const wonji: [u8] = embed "../examples/wonji.csv"
+
+test "the merged pair in the README is parted as it says" with scenarios {
+  with_tool(() => {
+    expect run_command("--format text", input: wonji).stdout
+      .contains("F1: 30 faults, spread 13°, average strike 012°, dip 89° ESE\n")
+
+    options = "--format text --set 'Wonji east:012/75E' --set 'Wonji west:012/75W'"
+    report = run_command(options, input: wonji).stdout
+    expect report.contains("F1 (Wonji east): 16 faults, spread 4°, average strike 012°, dip 77° E")
+    expect report.contains("F2 (Wonji west): 14 faults, spread 4°, average strike 193°, dip 78° W")
+  })
+}
+
 test "a wrong --set is named, with the reason, and nothing is saved" with scenarios {
   (options, message) = each(
     (

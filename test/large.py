@@ -29,19 +29,31 @@ with open("large.csv", "w") as survey:
         strike, dip = reading(row)
         survey.write(f"{name},{strike % 360:.1f},{dip:.1f}\n")
 
+
+def compare(report, plot):
+    listed = []
+    for line in report.splitlines():
+        if heading := re.match(r"F\d+|Scattered", line):
+            group = heading[0].replace("Scattered", "scattered")
+        elif line.startswith("  <"):
+            listed.append((line.split(":")[0].strip(), group))
+    assert sorted(name for name, _ in listed) == sorted(names), "each fault is listed once"
+
+    titles = xml.fromstring(plot).iterfind(f".//{SVG}circle/{SVG}title")
+    drawn = [re.fullmatch(r"(.*): .* \((.*)\)", title.text).groups() for title in titles]
+    assert collections.Counter(drawn) == collections.Counter(listed), "the plot matches the report"
+
+
 report = run("--format", "text")
 planes = re.findall(r"^F\d+: .*average (.*)", report, re.M)
 assert planes == ["strike 015°, vertical", "strike 060°, dip 45° SSE"], planes
 assert "F1 and F2: 60°" in report
+compare(report, run())
 
-listed = []
-for line in report.splitlines():
-    if re.match(r"F\d+:|Scattered", line):
-        group = line.split(":")[0].replace("Scattered", "scattered")
-    elif line.startswith("  <"):
-        listed.append((line.split(":")[0].strip(), group))
-assert sorted(name for name, _ in listed) == sorted(names), "each fault is listed once"
-
-titles = xml.fromstring(run()).iterfind(f".//{SVG}circle/{SVG}title")
-drawn = [re.fullmatch(r"(.*): .* \((.*)\)", title.text).groups() for title in titles]
-assert collections.Counter(drawn) == collections.Counter(listed), "the plot agrees with the report"
+sets = ["--set", "<east&>:015/80E", "--set", "west:015/80W", "--set", "far\x01:200/30:1"]
+options = ["--min-size", str(COUNT // 100), *sets]
+report = run("--format", "text", *options)
+headings = re.findall(r"^F\d+(.*?): .*average strike (\d+)", report, re.M)
+assert sorted(headings) == [("", "060"), (" (<east&>)", "015"), (" (west)", "195")], headings
+assert "\nSets too small for a family\n  far\ufffd: " in report
+compare(report, run(*options))
