@@ -1,7 +1,9 @@
 # Notes
 
 ## Open questions
-None.
+- Should `--gather` be able to cross the edge of a `--set` cone? Its ticket doesn't mention sets, so
+  rule 11 stands: a named family gathers only inside its own cone, and a found one only outside every
+  cone. So a near miss just outside a cone doesn't join that set, unless the cone is widened.
 
 ## Rules that must always hold
 1. Every fault that I measured is in exactly one family, or is listed as scattered.
@@ -19,6 +21,9 @@ None.
 10. Saving with `--out` never replaces a survey, under any of the headers that are read.
 11. A named family has only faults that its cone holds, and a found family has none that any cone
     holds.
+12. Gathering never takes a fault out of a family, and never makes or removes a family.
+13. A gathered fault is within `--gather` degrees of its family's average plane as it was before
+    gathering.
 
 ## Other rules
 The owner has made these decisions:
@@ -27,6 +32,8 @@ The owner has made these decisions:
   scattered. A named set with at least `--min-size` faults is a family, peak or not.
 - A fault goes to the nearest set whose cone holds it, by angles that are rounded to eight places.
   It's scattered if several tie, or if that set is too small.
+- With `--gather`, a scattered fault then joins the nearest family that it can, in one round. Its
+  angles are to the exact averages, and are rounded to eight places. It stays if several tie.
 - A found family loses every fault that a cone holds. It stays only if it keeps more than half of
   its faults, and at least `--min-size`.
 - A peak's bar is the same at every radius. Surveys of random directions get a false family about
@@ -51,11 +58,16 @@ And these hold too:
 - A vertical fault's dot is on the rim opposite the dip direction that was written down, but that
   side changes no family. A vertical average's pole is on the rim with most of its family's dots.
 - Families are numbered from the largest. At equal sizes named ones come first, by the code points
-  of their names, and then found ones, in their order without `--set`. Colors repeat after eight.
+  of their names, and then found ones, in their order without `--set` or `--gather`. Colors repeat
+  after eight.
 - In `--set`, a number may have spaces around it and end in `°`, as in a survey. It can't have an
   exponent, so `75E-15` is refused. A wrong `--set` stops the run before the survey is read.
 - The count for a set that's too small is of the faults that went to it. That leaves out any in its
-  cone that tied, or went to a nearer set.
+  cone that tied, or went to a nearer set. Gathering doesn't change that count.
+- A family that's too diffuse, or that rule 11 keeps a fault out of, neither gathers that fault nor
+  ties for it. A fault that tied between sets, or went to one that's too small, can be gathered by
+  any named family whose cone holds it.
+- A family that gathering spreads past 25° keeps all its faults, and loses its plane and its angles.
 - A peak has to stand 3.5 standard errors above the median density, and 2.5 above any ridge to a
   higher peak. Both must also be under three quarters of its height. So a fault by itself makes
   no found family, whatever `--min-size` says.
