@@ -18,6 +18,14 @@ pub fn Origin.rank(self) -> Rank {
   }
 }
 
+// A named family can have only poles that its cone holds, and a found one none that any cone does.
+pub fn Origin.admits(self, pole: Pole, sets: [NamedSet]) -> Bool {
+  match self {
+    :named(name) => sets.any(set => set.name == name and set.holds(pole))
+    :found(_, _) => not is_held(pole, sets)
+  }
+}
+
 // `peaks` has the peak whose patch each pole is in. A pole with no origin is scattered.
 pub fn assign(poles: [Pole], peaks: [Int?], sets: [NamedSet]) -> List<Origin?> {
   require peaks.size == poles.size
