@@ -5,6 +5,7 @@ import ./average { Average }
 import ./density { Density, Radius, density_ignores_order }
 import ./families { Family, Grouping, MinSize, has_own_average, is_largest_first, times_listed }
 import ./faults { Fault }
+import ./gathering { Reach }
 import ./origins { Origin }
 import ./peaks
 import ./sets { NamedSet }
@@ -21,6 +22,7 @@ pub data Analysis {
   sets: List<NamedSet>,
   density: Density,
   grouping: Grouping,
+  gathered: Set<Int>,  // the faults that are in a family only because they were gathered
   angles: List<Angle>,
   small_sets: List<SmallSet>,
 }
@@ -30,6 +32,7 @@ pub fn analyze(
   radius: Radius,
   min_size: MinSize,
   sets: [NamedSet] = [],
+  gather: Reach? = none,
 ) -> Analysis {
   require faults.size > 0
 
@@ -65,12 +68,19 @@ pub fn analyze(
   poles = poles_of(faults)
   density = Density(poles, radius)
   assigned = origins.assign(poles, peaks.assign(poles, density), sets)
-  grouping = families.group(poles, assigned, min_size)
+  var grouping = families.group(poles, assigned, min_size), gathered = Set<Int>()
+  if gather is some(reach) {
+    reassigned = gathering.reassign(poles, assigned, grouping.families, sets, reach)
+    gathered = Set.of(grouping.scattered.filter(row => reassigned[row] is not none))
+    grouping = families.group(poles, reassigned, min_size)
+  }
+
   Analysis {
     faults,
     sets,
     density,
     grouping,
+    gathered,
     angles: angles_between(grouping.families),
     small_sets: too_small(sets, assigned, min_size),
   }

@@ -81,17 +81,25 @@ test "a lone fault is scattered" {
 data Findings {
   families: List<(Origin, List<Text>, Average)>,
   scattered: List<Text>,
+  gathered: List<Text>,
   angles: List<Angle>,
   small_sets: List<SmallSet>,
 }
 
-fn findings(faults: [Fault], radius: Int, min_size: MinSize, sets: [NamedSet] = []) -> Findings {
-  analysis = analyze(faults, F64(radius), min_size, sets)
+fn findings(
+  faults: [Fault],
+  radius: Int,
+  min_size: MinSize,
+  sets: [NamedSet] = [],
+  gather: Reach? = none,
+) -> Findings {
+  analysis = analyze(faults, F64(radius), min_size, sets, gather)
   Findings {
     families: analysis.grouping.families.map(
       it => (it.origin, sorted_names(it.members, faults), it.average)
     ),
     scattered: sorted_names(analysis.grouping.scattered, faults),
+    gathered: sorted_names(analysis.gathered.keys(), faults),
     angles: analysis.angles,
     small_sets: analysis.small_sets,
   }
@@ -252,4 +260,78 @@ test "sets change the families just as a plain model says" (survey: Survey) {
     expect family.members == members
     expect family.average == Average.of(members.map(row => faults[row].plane.standard_pole()))
   }
+}
+
+// A plain model of gathering, which starts from the run without it. Returns the position of the
+// family that a scattered fault joins.
+fn family_to_join(row: Int, plain: Analysis, reach: Reach) -> Int? {
+  stray = plain.faults[row].plane.standard_pole()
+  holders = plain.sets.filter(set => stray.angle_to(set.pole).round_to(8) <= F64(set.cone))
+  var nearest = List<Int>(), least = F64(reach)
+  for (at, average) in plain.averages() {
+    may_join = match plain.grouping.families[at].origin {
+      :named(name) => holders.any(set => set.name == name)
+      :found(_, _) => holders.is_empty()
+    }
+
+    angle = stray.angle_to(average).round_to(8)
+    if not may_join or angle > least { continue }
+    if angle < least { nearest.clear() }
+    nearest.push(at)
+    least = angle
+  }
+
+  if nearest is [only] { only } else { none }
+}
+
+fn check_gathering(survey: Survey, sets: [NamedSet], reach: Reach) {
+  faults = survey.faults()
+  plain = analyze(faults, F64(survey.radius), survey.min_size, sets)
+  analysis = analyze(faults, F64(survey.radius), survey.min_size, sets, reach)
+
+  strays = plain.grouping.scattered
+  var expected = copy plain.grouping.families
+  for at, edit family in expected {
+    family.members.extend(strays.filter(row => family_to_join(row, plain, reach) == at))
+    family.members.sort()
+    family.average = Average.of(family.members.map(row => faults[row].plane.standard_pole()))
+  }
+
+  // Names come first at equal sizes, and then found families as they are with neither option.
+  searched = analyze(faults, F64(survey.radius), survey.min_size).grouping.families
+  tie_order = sets.map(set => set.name).sorted().map(name => Origin.named(name))
+    + searched.map(family => family.origin)
+  expected.sort_by(it => (-it.members.size, tie_order.find(it.origin) else panic("it's listed")))
+
+  scattered = strays.filter(row => family_to_join(row, plain, reach) is none)
+  expect analysis == Analysis {
+    ..plain,
+    grouping: Grouping { families: expected, scattered },
+    gathered: Set.of(strays).difference(Set.of(scattered)),
+    angles: angles_between(expected),
+  }
+}
+
+test "gathering changes just what a plain model says" (survey: Survey, reach: Reach) {
+  set_time_limit(120s)
+  check_gathering(survey, [], reach)
+}
+
+test "gathering changes just what that model says with sets too" (survey: Survey, reach: Reach) {
+  set_time_limit(120s)
+  check_gathering(survey, survey.sets(), reach)
+}
+
+test "no order and no vertical fault's side changes what's gathered" (
+  survey: Survey,
+  has_sets: Bool,
+  reach: Reach,
+) {
+  set_time_limit(120s)
+  sets = if has_sets { survey.sets() } else { List<NamedSet>() }
+  var rng = random.new(survey.seed)
+  var faults = survey.faults().map(it => Fault { ..it, plane: reread(it.plane) })
+  rng.shuffle(edit faults)
+  expect findings(faults, survey.radius, survey.min_size, sets.reversed(), reach)
+    == findings(survey.faults(), survey.radius, survey.min_size, sets, reach)
 }

@@ -10,7 +10,7 @@ pub type Origin = named(Text) | found(peak: Int, patch_size: Size)
 pub type Rank = (Int, Text, Int, Int)
 
 // Of families that are as large as each other, the named ones come first, by name. The found ones
-// keep the order that they'd have with no sets.
+// keep the order that they'd have with no sets and no gathering.
 pub fn Origin.rank(self) -> Rank {
   match self {
     :named(name) => (0, name, 0, 0)
