@@ -6,6 +6,7 @@ import ./analysis
 import ./density { Radius }
 import ./families { MinSize }
 import ./faults { BadSurvey, Fault }
+import ./gathering { Reach }
 import ./plot
 import ./report
 import ./sets { NamedSet }
@@ -21,6 +22,7 @@ data Options {
   radius: Radius = 20.0,             // the radius of the counting circle
   min_size: MinSize = 5,             // the fewest faults that make a family
   sets: List<cli.AnyText>,           // name a set, as NAME:STRIKE/DIP[SIDE][:CONE]
+  gather: Reach?,                    // let scattered faults join a family that's this near
 }
 
 type Format = svg | text
@@ -28,6 +30,7 @@ type Format = svg | text
 Options is cli.Cli {
   file as "FILE",
   format as "--format",
+  gather as "--gather DEGREES",
   out as "-o --out FILE",
   radius as "--radius DEGREES",
   sets as "--set SET"
@@ -74,7 +77,7 @@ fn write_output(output: Str, out: Path?) {
 fn run(options: Options) {
   named_sets = read_sets(options.sets)
   survey = read_survey(options.file?.path())
-  findings = analysis.analyze(survey, options.radius, options.min_size, named_sets)
+  findings = analysis.analyze(survey, options.radius, options.min_size, named_sets, options.gather)
   output = match options.format {
     :svg => plot.draw(findings, options.title)
     :text => report.write(findings)

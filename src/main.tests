@@ -458,3 +458,180 @@ test "a set's name may start with a dash, and can't add lines to the report" wit
     """
   check_report("--min-size 1 --set '-a\nb:0/0' --set 'c\u{1b}[2J:0/90'", "strike,dip\n0,0", report)
 }
+
+test "a near miss is gathered in one round, and is listed in its row's place" with scenarios {
+  input = "strike,dip\n10,58\n10,59\n10,35\n10,60\n10,61\n10,62\n340,51\n"
+  report = """
+    7 faults: 1 family, 1 scattered
+
+    F1: 6 faults, spread 9°, average strike 010°, dip 56° E
+      line 2: strike 010°, dip 58° E
+      line 3: strike 010°, dip 59° E
+      line 4: strike 010°, dip 35° E (gathered)
+      line 5: strike 010°, dip 60° E
+      line 6: strike 010°, dip 61° E
+      line 7: strike 010°, dip 62° E
+
+    Scattered
+      line 8: strike 340°, dip 51° ENE
+
+    """
+  check_report("--gather 25", input, report)
+}
+
+test "a fault that's just out of reach isn't gathered" with scenarios {
+  input = "strike,dip\n10,58\n10,59\n10,35\n10,60\n10,61\n10,62\n340,51\n"
+  report = """
+    7 faults: 1 family, 2 scattered
+
+    F1: 5 faults, spread 1°, average strike 010°, dip 60° E
+      line 2: strike 010°, dip 58° E
+      line 3: strike 010°, dip 59° E
+      line 5: strike 010°, dip 60° E
+      line 6: strike 010°, dip 61° E
+      line 7: strike 010°, dip 62° E
+
+    Scattered
+      line 4: strike 010°, dip 35° E
+      line 8: strike 340°, dip 51° ENE
+
+    """
+  check_report("--gather 24", input, report)
+}
+
+test "a fault is gathered from the opposite rim" with scenarios {
+  input = "strike,dip\n10,78\n10,79\n10,80\n10,81\n10,82\n190,76\n100,20\n"
+  report = """
+    7 faults: 1 family, 1 scattered
+
+    F1: 6 faults, spread 9°, average strike 010°, dip 84° E
+      line 2: strike 010°, dip 78° E
+      line 3: strike 010°, dip 79° E
+      line 4: strike 010°, dip 80° E
+      line 5: strike 010°, dip 81° E
+      line 6: strike 010°, dip 82° E
+      line 7: strike 190°, dip 76° W (gathered)
+
+    Scattered
+      line 8: strike 100°, dip 20° S
+
+    """
+  check_report("--gather 25", input, report)
+}
+
+test "a fault is gathered by the nearer family, and by neither if they tie" with scenarios {
+  input = "strike,dip\n10,28\n10,29\n10,30\n10,30\n10,30\n10,31\n10,32\n190,28\n190,29\n"
+    + "190,30\n190,31\n190,32\n100,15\n260,15\n"
+  report = """
+    14 faults: 2 families, 1 scattered
+
+    F1: 7 faults, spread 1°, average strike 010°, dip 30° E
+      line 2: strike 010°, dip 28° E
+      line 3: strike 010°, dip 29° E
+      line 4: strike 010°, dip 30° E
+      line 5: strike 010°, dip 30° E
+      line 6: strike 010°, dip 30° E
+      line 7: strike 010°, dip 31° E
+      line 8: strike 010°, dip 32° E
+
+    F2: 6 faults, spread 11°, average strike 195°, dip 26° WNW
+      line 9: strike 190°, dip 28° W
+      line 10: strike 190°, dip 29° W
+      line 11: strike 190°, dip 30° W
+      line 12: strike 190°, dip 31° W
+      line 13: strike 190°, dip 32° W
+      line 15: strike 260°, dip 15° N (gathered)
+
+    Scattered
+      line 14: strike 100°, dip 15° S
+
+    Angles between average planes
+      F1 and F2: 56°
+
+    """
+  check_report("--gather 40", input, report)
+}
+
+test "families are numbered by their counts after gathering" with scenarios {
+  input = "strike,dip\n10,58\n10,59\n10,60\n10,60\n10,61\n10,62\n190,58\n190,59\n190,60\n"
+    + "190,61\n190,62\n190,35\n190,87\n"
+  report = """
+    13 faults: 2 families, 0 scattered
+
+    F1: 7 faults, spread 14°, average strike 190°, dip 60° W
+      line 8: strike 190°, dip 58° W
+      line 9: strike 190°, dip 59° W
+      line 10: strike 190°, dip 60° W
+      line 11: strike 190°, dip 61° W
+      line 12: strike 190°, dip 62° W
+      line 13: strike 190°, dip 35° W (gathered)
+      line 14: strike 190°, dip 87° W (gathered)
+
+    F2: 6 faults, spread 1°, average strike 010°, dip 60° E
+      line 2: strike 010°, dip 58° E
+      line 3: strike 010°, dip 59° E
+      line 4: strike 010°, dip 60° E
+      line 5: strike 010°, dip 60° E
+      line 6: strike 010°, dip 61° E
+      line 7: strike 010°, dip 62° E
+
+    Angles between average planes
+      F1 and F2: 60°
+
+    """
+  check_report("--gather 30", input, report)
+}
+
+test "families that gathering makes equal keep the search's order" with scenarios {
+  input = "strike,dip\n190,58\n190,59\n190,60\n190,61\n190,62\n190,36\n10,58\n10,59\n10,60\n"
+    + "10,60\n10,61\n10,62\n"
+  report = """
+    12 faults: 2 families, 0 scattered
+
+    F1: 6 faults, spread 1°, average strike 010°, dip 60° E
+      line 8: strike 010°, dip 58° E
+      line 9: strike 010°, dip 59° E
+      line 10: strike 010°, dip 60° E
+      line 11: strike 010°, dip 60° E
+      line 12: strike 010°, dip 61° E
+      line 13: strike 010°, dip 62° E
+
+    F2: 6 faults, spread 9°, average strike 190°, dip 56° W
+      line 2: strike 190°, dip 58° W
+      line 3: strike 190°, dip 59° W
+      line 4: strike 190°, dip 60° W
+      line 5: strike 190°, dip 61° W
+      line 6: strike 190°, dip 62° W
+      line 7: strike 190°, dip 36° W (gathered)
+
+    Angles between average planes
+      F1 and F2: 64°
+
+    """
+  check_report("--gather 25", input, report)
+}
+
+test "gathering makes no family" with scenarios {
+  input = "strike,dip\n10,58\n10,59\n10,60\n10,61\n10,30\n"
+  report = """
+    5 faults: 0 families, 5 scattered
+
+    Scattered
+      line 2: strike 010°, dip 58° E
+      line 3: strike 010°, dip 59° E
+      line 4: strike 010°, dip 60° E
+      line 5: strike 010°, dip 61° E
+      line 6: strike 010°, dip 30° E
+
+    """
+  check_report("--gather 45", input, report)
+}
+
+test "a wrong --gather is named, and nothing is printed" with scenarios {
+  value = each("46", "0", "-5", "2.5", "25.0", "1e1", "0x10", "25°", "nan", "wide", "''", "")
+  with_tool(() => {
+    refused = run_command("--format text --gather {value}", input: "strike,dip\n10,60\n")
+    expect refused.exit_code == 2 and refused.stdout == ""
+    expect refused.stderr.lines()[0].contains("--gather")
+  })
+}

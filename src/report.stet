@@ -1,7 +1,6 @@
 // The analysis as plain text, with a line for every fault.
 import printf
 import ./analysis { Analysis }
-import ./faults { Fault }
 import ./wording { degrees, family_name, orientation, summary }
 
 pub fn write(analysis: Analysis) -> Text {
@@ -21,11 +20,11 @@ pub fn write(analysis: Analysis) -> Text {
 
     size = family.members.size.with_noun("fault")
     report.add("\n{heading}: {size}, spread {degrees(family.average.spread)}, {plane}\n")
-    for member in family.members { report.add(fault_line(analysis.faults[member])) }
+    for member in family.members { report.add(fault_line(analysis, member)) }
   }
 
   if not grouping.scattered.is_empty() { report.add("\nScattered\n") }
-  for stray in grouping.scattered { report.add(fault_line(analysis.faults[stray])) }
+  for stray in grouping.scattered { report.add(fault_line(analysis, stray)) }
 
   if not analysis.angles.is_empty() { report.add("\nAngles between average planes\n") }
   for angle in analysis.angles {
@@ -42,6 +41,8 @@ pub fn write(analysis: Analysis) -> Text {
   report
 }
 
-fn fault_line(fault: Fault) -> Text {
-  "  {printf.replace_control_chars(fault.name)}: {orientation(fault.plane)}\n"
+fn fault_line(analysis: Analysis, row: Int) -> Text {
+  fault = analysis.faults[row]
+  mark = if analysis.gathered.has(row) { " (gathered)" } else { "" }
+  "  {printf.replace_control_chars(fault.name)}: {orientation(fault.plane)}{mark}\n"
 }
