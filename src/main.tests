@@ -635,3 +635,66 @@ test "a wrong --gather is named, and nothing is printed" with scenarios {
     expect refused.stderr.lines()[0].contains("--gather")
   })
 }
+
+test "a family that gathering makes too diffuse loses its plane, but no fault" with scenarios {
+  input = "strike,dip\n0,0\n0,0\n0,0\n0,0\n0,44\n120,44\n240,44\n60,90\n60,90\n60,90\n60,90\n"
+  report = """
+    11 faults: 2 families, 0 scattered
+
+    F1: 7 faults, spread 29°, too diffuse for an average plane
+      line 2: horizontal
+      line 3: horizontal
+      line 4: horizontal
+      line 5: horizontal
+      line 6: strike 000°, dip 44° E (gathered)
+      line 7: strike 120°, dip 44° SSW (gathered)
+      line 8: strike 240°, dip 44° NNW (gathered)
+
+    F2: 4 faults, spread 0°, average strike 060°, vertical
+      line 9: strike 060°, vertical
+      line 10: strike 060°, vertical
+      line 11: strike 060°, vertical
+      line 12: strike 060°, vertical
+
+    """
+  check_report("--min-size 4 --gather 45", input, report)
+}
+
+test "a set gathers a tie and a small set's fault, but none outside its cone" with scenarios {
+  input = "name,strike,dip\na,10,59\nb,10,60\nc,10,61\ntied,10,56\nin low,10,51\noutside,10,71\n"
+  report = """
+    6 faults: 1 family, 1 scattered
+
+    F1 (east): 5 faults, spread 4°, average strike 010°, dip 57° E
+      a: strike 010°, dip 59° E
+      b: strike 010°, dip 60° E
+      c: strike 010°, dip 61° E
+      tied: strike 010°, dip 56° E (gathered)
+      in low: strike 010°, dip 51° E (gathered)
+
+    Scattered
+      outside: strike 010°, dip 71° E
+
+    Sets too small for a family
+      low: 1 fault
+
+    """
+  check_report("--min-size 3 --set east:10/60:10 --set low:10/52:5 --gather 25", input, report)
+}
+
+const rift: [u8] = embed "../examples/rift.csv"
+
+test "the rift's four near misses are gathered, in the report and on the plot" with scenarios {
+  with_tool(() => {
+    report = run_command("--format text --gather 25", input: rift).stdout
+    svg = run_command("--gather 25", input: rift).stdout
+    expect report.starts_with("156 faults: 4 families, 7 scattered\n")
+    expect report.lines().filter(it => it.ends_with(" (gathered)")).map(it => Text(it[2..6]))
+      == ["R054", "R065", "R143", "R060"]
+
+    for at, count in [66, 38, 28, 17] {
+      expect report.contains("\nF{at + 1}: {count} faults, ")
+      expect svg.contains(">{count} faults, ") and svg.count("(F{at + 1})</title>") == count
+    }
+  })
+}

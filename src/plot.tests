@@ -83,6 +83,13 @@ test "any survey's dots are in their places and colors" (survey: Survey) {
   check_dots(analyze(survey.faults(), F64(survey.radius), survey.min_size))
 }
 
+test "a gathered fault is drawn like any other member" {
+  analysis = analyze(crowded(), 10.0, 5, gather: 45)
+  expect analysis.gathered.size == 1
+  check_dots(analysis)
+  expect draw(analysis, "Test") == draw(Analysis { ..analysis, gathered: Set() }, "Test")
+}
+
 test "the compass runs clockwise from north at the top" {
   drawn = Picture.of(plot_of([pole(0, 0)]))
   for at, words in [

@@ -30,13 +30,18 @@ with open("large.csv", "w") as survey:
         survey.write(f"{name},{strike % 360:.1f},{dip:.1f}\n")
 
 
-def compare(report, plot):
+def listed_in(report):
     listed = []
     for line in report.splitlines():
         if heading := re.match(r"F\d+|Scattered", line):
             group = heading[0].replace("Scattered", "scattered")
         elif line.startswith("  <"):
             listed.append((line.split(":")[0].strip(), group))
+    return listed
+
+
+def compare(report, plot):
+    listed = listed_in(report)
     assert sorted(name for name, _ in listed) == sorted(names), "each fault is listed once"
 
     titles = xml.fromstring(plot).iterfind(f".//{SVG}circle/{SVG}title")
@@ -49,6 +54,12 @@ planes = re.findall(r"^F\d+: .*average (.*)", report, re.M)
 assert planes == ["strike 015°, vertical", "strike 060°, dip 45° SSE"], planes
 assert "F1 and F2: 60°" in report
 compare(report, run())
+
+gathered = run("--format", "text", "--gather", "30")
+marked = re.findall(r"^  (<.*?): .* \(gathered\)$", gathered, re.M)
+moved = set(listed_in(report)) - set(listed_in(gathered))
+assert marked and moved == {(name, "scattered") for name in marked}, "just the marked strays move"
+compare(gathered, run("--gather", "30"))
 
 sets = ["--set", "<east&>:015/80E", "--set", "west:015/80W", "--set", "far\x01:200/30:1"]
 options = ["--min-size", str(COUNT // 100), *sets]
