@@ -5,8 +5,8 @@ import ./average { Average }
 import ./density { Density, Radius, density_ignores_order }
 import ./families { Family, Grouping, MinSize, has_own_average, is_largest_first, times_listed }
 import ./faults { Fault }
-import ./gathering { Reach }
-import ./origins { Origin }
+import ./gathering { Reach, adds_only_near, keeps_families }
+import ./origins { Origin, respects_cones }
 import ./peaks
 import ./sets { NamedSet }
 import ./sphere { Pole }
@@ -62,8 +62,8 @@ pub fn analyze(
   claim every angle in result.angles { joins_averages(angle, result.grouping.families) }
   claim has_each_pair_once(result.angles, result.grouping.families)
 
-  // This is what `analysis_ignores_order` builds on.
-  claim is_analysis(result, radius, min_size)
+  // This is what `analysis_ignores_order` and `gathering_only_adds` build on.
+  claim is_analysis(result, radius, min_size, gather)
 
   poles = poles_of(faults)
   density = Density(poles, radius)
@@ -86,17 +86,6 @@ pub fn analyze(
   }
 }
 
-spec fn respects_cones(origin: Origin, pole: Pole, sets: [NamedSet]) -> Bool {
-  match origin {
-    :named(name) => any set in sets { set.name == name and is_in_cone(pole, set) }
-    :found(_, _) => every set in sets { not is_in_cone(pole, set) }
-  }
-}
-
-spec fn is_in_cone(pole: Pole, set: NamedSet) -> Bool {
-  set.pole.angle_to(pole).round_to(8) <= F64(set.cone)
-}
-
 fn too_small(sets: [NamedSet], assigned: [Origin?], min_size: MinSize) -> List<SmallSet> {
   var small = List<SmallSet>()
   for set in sets {
@@ -115,17 +104,18 @@ pub proof fn analysis_ignores_order(
   reordered: [NamedSet],
   radius: Radius,
   min_size: MinSize,
+  gather: Reach?,
 ) {
   require faults.size > 0, is_permutation(faults, shuffled), is_permutation(sets, reordered)
 
-  claim if analyze(faults, radius, min_size, sets) returns before
-      and analyze(shuffled, radius, min_size, reordered) returns after {
+  claim if analyze(faults, radius, min_size, sets, gather) returns before
+      and analyze(shuffled, radius, min_size, reordered, gather) returns after {
     have_same_families(before, after)
   }
 
-  if analyze(faults, radius, min_size, sets) returns before
-      and analyze(shuffled, radius, min_size, reordered) returns after {
-    same_families(before, after, radius, min_size)
+  if analyze(faults, radius, min_size, sets, gather) returns before
+      and analyze(shuffled, radius, min_size, reordered, gather) returns after {
+    same_families(before, after, radius, min_size, gather)
   }
 }
 
@@ -139,6 +129,29 @@ spec fn have_same_families(before: Analysis, after: Analysis) -> Bool {
           if identical(fault, moved) { family.members.has(row) == others[at].members.has(new_row) }
         }
       }
+  }
+}
+
+// Compared with a run that doesn't gather, no family is made or removed or loses a fault, and each
+// new member is within reach of the plane that its family had.
+pub proof fn gathering_only_adds(
+  faults: [Fault],
+  radius: Radius,
+  min_size: MinSize,
+  sets: [NamedSet],
+  reach: Reach,
+) {
+  require faults.size > 0
+
+  claim if analyze(faults, radius, min_size, sets) returns before
+      and analyze(faults, radius, min_size, sets, reach) returns after {
+    keeps_families(before.grouping.families, after.grouping.families)
+      and adds_only_near(before.grouping.families, after.grouping.families, poles_of(faults), reach)
+  }
+
+  if analyze(faults, radius, min_size, sets) returns before
+      and analyze(faults, radius, min_size, sets, reach) returns after {
+    grown_families(before, after, radius, min_size, reach)
   }
 }
 

@@ -1,6 +1,8 @@
 // Gives the near misses to their families, once those are settled.
-import ./families { Family }
-import ./origins { Origin }
+part proofs/gathering
+
+import ./families { Family, MinSize, under }
+import ./origins { Origin, respects_cones }
 import ./sets { NamedSet }
 import ./sphere { Pole }
 
@@ -16,6 +18,13 @@ pub fn reassign(
 ) -> List<Origin?> {
   require origins.size == poles.size
 
+  claim follows_rules(result, poles, origins, Round { settled, sets, reach })
+
+  // No pole is gathered across the edge of a cone.
+  claim every at, pole in poles {
+    if result[at] is some(origin) and origins[at] != origin { respects_cones(origin, pole, sets) }
+  }
+
   List.filled_by(poles.size, at => {
     is_member = settled.any(family => origins[at] == family.origin)
     if is_member { origins[at] } else { nearest_family(poles[at], settled, sets, reach) }
@@ -24,6 +33,10 @@ pub fn reassign(
 
 // The origin of the nearest family that this pole can join, unless several tie.
 fn nearest_family(pole: Pole, settled: [Family], sets: [NamedSet], reach: Reach) -> Origin? {
+  claim every origin: Origin {
+    (result == origin) == is_nearest(origin, pole, Round { settled, sets, reach })
+  }
+
   choices =
     settled.filter_map(family => (family.origin, try angle_to_join(pole, family, sets, reach)))
   (nearest, least) = try choices.min_by(((_, angle)) => angle)
@@ -38,4 +51,51 @@ fn angle_to_join(pole: Pole, family: Family, sets: [NamedSet], reach: Reach) -> 
   // It's rounded, or the floats' errors would decide a tie, and whether the very edge is in reach.
   angle = average.angle_to(pole).round_to(8)
   if angle <= F64(reach) and family.origin.admits(pole, sets) { angle } else { none }
+}
+
+// What every pole is judged against.
+pub spec data Round { settled: List<Family>, sets: List<NamedSet>, reach: Reach }
+
+pub spec fn follows_rules(
+  reassigned: [Origin?],
+  poles: [Pole],
+  origins: [Origin?],
+  round: Round,
+) -> Bool {
+  reassigned.size == poles.size
+    and origins.size == poles.size
+    and every at, pole in poles { is_choice(reassigned[at], pole, origins[at], round) }
+}
+
+// A family's member stays in it, and any other pole goes to the nearest family that it can join.
+spec fn is_choice(given: Origin?, pole: Pole, had: Origin?, round: Round) -> Bool {
+  if has_family(had, round.settled) { return given == had }
+  every origin: Origin { (given == origin) == is_nearest(origin, pole, round) }
+}
+
+spec fn has_family(origin: Origin?, all: [Family]) -> Bool {
+  any family in all { origin == family.origin }
+}
+
+// Whether a pole can join this origin's family, and any other that it can join is farther away.
+spec fn is_nearest(origin: Origin, pole: Pole, round: Round) -> Bool {
+  any family in round.settled {
+    family.origin == origin and can_join(pole, family, round) and every other in round.settled {
+      if other.origin != origin and can_join(pole, other, round) { is_nearer(pole, family, other) }
+    }
+  }
+}
+
+spec fn can_join(pole: Pole, family: Family, round: Round) -> Bool {
+  is_near(pole, family, round.reach) and respects_cones(family.origin, pole, round.sets)
+}
+
+spec fn is_near(pole: Pole, family: Family, reach: Reach) -> Bool {
+  family.average.pole is some(average) and average.angle_to(pole).round_to(8) <= F64(reach)
+}
+
+spec fn is_nearer(pole: Pole, family: Family, other: Family) -> Bool {
+  family.average.pole is some(near)
+    and other.average.pole is some(far)
+    and near.angle_to(pole).round_to(8) < far.angle_to(pole).round_to(8)
 }

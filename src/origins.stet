@@ -20,10 +20,23 @@ pub fn Origin.rank(self) -> Rank {
 
 // A named family can have only poles that its cone holds, and a found one none that any cone does.
 pub fn Origin.admits(self, pole: Pole, sets: [NamedSet]) -> Bool {
+  claim result == respects_cones(self, pole, sets)
+
   match self {
     :named(name) => sets.any(set => set.name == name and set.holds(pole))
     :found(_, _) => not is_held(pole, sets)
   }
+}
+
+pub spec fn respects_cones(origin: Origin, pole: Pole, sets: [NamedSet]) -> Bool {
+  match origin {
+    :named(name) => any set in sets { set.name == name and is_in_cone(pole, set) }
+    :found(_, _) => every set in sets { not is_in_cone(pole, set) }
+  }
+}
+
+spec fn is_in_cone(pole: Pole, set: NamedSet) -> Bool {
+  set.pole.angle_to(pole).round_to(8) <= F64(set.cone)
 }
 
 // `peaks` has the peak whose patch each pole is in. A pole with no origin is scattered.

@@ -1,27 +1,85 @@
-// Why the order of the rows and of the sets changes no family.
+// Why the order of the rows and of the sets changes no family, and why gathering only adds to them.
 part of analysis
 
 // Whether the density and the families came from these faults, by the steps that the lemmas cover.
-spec fn is_analysis(analysis: Analysis, radius: Radius, min_size: MinSize) -> Bool {
+spec fn is_analysis(analysis: Analysis, radius: Radius, min_size: MinSize, gather: Reach?) -> Bool {
   if analysis.faults.is_empty() or not (poles_of(analysis.faults) returns _) { return false }
   poles = poles_of(analysis.faults)
   Density(poles, radius) returns _
     and identical(analysis.density, Density(poles, radius))
     and peaks.assign(poles, analysis.density) returns _
-    and is_grouped(analysis, poles, peaks.assign(poles, analysis.density), min_size)
+    and is_grouped(analysis, poles, peaks.assign(poles, analysis.density), min_size, gather)
 }
 
-spec fn is_grouped(analysis: Analysis, poles: [Pole], found: [Int?], min_size: MinSize) -> Bool {
+spec fn is_grouped(
+  analysis: Analysis,
+  poles: [Pole],
+  found: [Int?],
+  min_size: MinSize,
+  gather: Reach?,
+) -> Bool {
   if found.size != poles.size { return false }
   if not (origins.assign(poles, found, analysis.sets) returns _) { return false }
   assigned = origins.assign(poles, found, analysis.sets)
-  families.group(poles, assigned, min_size) returns _
-    and identical(analysis.grouping, families.group(poles, assigned, min_size))
+  reach = gather else return is_grouping(analysis.grouping, poles, assigned, min_size)
+  if not (families.group(poles, assigned, min_size) returns _) { return false }
+  settled = families.group(poles, assigned, min_size).families
+  gathering.reassign(poles, assigned, settled, analysis.sets, reach) returns _
+    and is_grouping(
+      analysis.grouping,
+      poles,
+      gathering.reassign(poles, assigned, settled, analysis.sets, reach),
+      min_size,
+    )
 }
 
-proof fn same_families(before: Analysis, after: Analysis, radius: Radius, min_size: MinSize) {
+spec fn is_grouping(
+  grouping: Grouping,
+  poles: [Pole],
+  assigned: [Origin?],
+  min_size: MinSize,
+) -> Bool {
+  assigned.size == poles.size
+    and families.group(poles, assigned, min_size) returns _
+    and identical(grouping, families.group(poles, assigned, min_size))
+}
+
+proof fn grown_families(
+  before: Analysis,
+  after: Analysis,
+  radius: Radius,
+  min_size: MinSize,
+  reach: Reach,
+) {
+  require identical(before.faults, after.faults), identical(before.sets, after.sets)
+  require is_analysis(before, radius, min_size, none), is_analysis(after, radius, min_size, reach)
+  claim keeps_families(before.grouping.families, after.grouping.families)
+  claim adds_only_near(
+    before.grouping.families,
+    after.grouping.families,
+    poles_of(before.faults),
+    reach,
+  )
+
+  poles = poles_of(before.faults)
+  assigned = origins.assign(poles, peaks.assign(poles, before.density), before.sets)
+  settled = before.grouping.families
+  reassigned = gathering.reassign(poles, assigned, settled, before.sets, reach)
+  gathering.regrouping_only_adds(
+    poles, assigned, reassigned, before.sets, reach, min_size, settled, after.grouping.families,
+  )
+}
+
+proof fn same_families(
+  before: Analysis,
+  after: Analysis,
+  radius: Radius,
+  min_size: MinSize,
+  gather: Reach?,
+) {
   require is_permutation(before.faults, after.faults), is_permutation(before.sets, after.sets)
-  require is_analysis(before, radius, min_size), is_analysis(after, radius, min_size)
+  require is_analysis(before, radius, min_size, gather),
+    is_analysis(after, radius, min_size, gather)
   claim have_same_families(before, after)
 
   poles = poles_of(before.faults)
@@ -54,6 +112,8 @@ proof fn same_families(before: Analysis, after: Analysis, radius: Radius, min_si
     moved,
   )
 
+  settled = families.group(poles, assigned, min_size)
+  settled_again = families.group(shuffled, moved, min_size)
   families.grouping_ignores_order(
     poles,
     shuffled,
@@ -61,9 +121,42 @@ proof fn same_families(before: Analysis, after: Analysis, radius: Radius, min_si
     moved,
     pole => value_for(pole, poles, assigned),
     min_size,
-    before.grouping,
-    after.grouping,
+    settled,
+    settled_again,
   )
+
+  // The families have the same planes, so they gather the same poles.
+  if gather is some(reach) {
+    reassigned = gathering.reassign(poles, assigned, settled.families, before.sets, reach)
+    moved_again = gathering.reassign(shuffled, moved, settled_again.families, after.sets, reach)
+    round = gathering.Round { settled: settled.families, sets: before.sets, reach }
+    round_again = gathering.Round { settled: settled_again.families, sets: after.sets, reach }
+    prove every row, pole in poles {
+      every new_row, other in shuffled {
+        if identical(pole, other) { reassigned[row] == moved_again[new_row] }
+      }
+    } by {
+      gathering.choice_ignores_order(
+        reassigned[row],
+        moved_again[new_row],
+        pole,
+        assigned[row],
+        round,
+        round_again,
+      )
+    }
+
+    families.grouping_ignores_order(
+      poles,
+      shuffled,
+      reassigned,
+      moved_again,
+      pole => value_for(pole, poles, reassigned),
+      min_size,
+      before.grouping,
+      after.grouping,
+    )
+  }
 }
 
 // The peak or the origin in the first row that has this pole.
