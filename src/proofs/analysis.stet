@@ -97,6 +97,8 @@ proof fn same_families(
   second = origins.Inputs { poles: shuffled, peaks: found_again, sets: after.sets }
   assigned = origins.assign(poles, found, before.sets)
   moved = origins.assign(shuffled, found_again, after.sets)
+
+  // Copies of a pole share an origin, which is why `value_for` can look at just the first.
   origins.origins_ignore_order(
     first,
     first,
