@@ -42,6 +42,7 @@ stops the run, with its line and what's wrong.
 | `--radius DEGREES` | Sets the counting circle's radius, from 5 to 45 (20 by default) |
 | `--min-size N` | Sets the fewest faults that make a family (5 by default) |
 | `--set NAME:STRIKE/DIP[SIDE][:CONE]` | Names a set of your own, and may be repeated |
+| `--gather DEGREES` | Lets scattered faults join a family that's this near, a whole number from 1 to 45 |
 
 It exits with 1 for a mistake in the survey, 2 for a wrong option or a file that can't be read, and
 3 if the output can't be written or would replace a survey. A plot of a million faults takes
@@ -76,6 +77,26 @@ any whole number from 1 to 45, as in `--set border:220/70:15`.
 The plot outlines each cone with dashes and dots, in its family's color, or in gray if the set is
 too small. A cone of 1° or 2° is no larger than the diamond on an average pole, which may cover it.
 
+## Gathering the near misses
+
+Four of the rift's eleven scattered faults are within 25° of a family's average plane. Gather them,
+and its families have 66, 38, 28 and 17 faults:
+
+    tmp/main examples/rift.csv --format text --gather 25
+
+    F1: 66 faults, spread 11°, average strike 015°, dip 85° ESE
+      ...
+      R054: strike 011°, dip 61° E (gathered)
+
+- A scattered fault joins the nearest family that it can, and stays scattered if several tie.
+  There's one round, against the exact average planes as they were before any fault joined.
+- Counts, planes, spreads, angles and the families' numbers then include the gathered faults. The
+  plot draws them like any other member, and its shading doesn't change.
+- A diffuse family has no plane, so it gathers nothing. One that gathering spreads past 25° loses
+  its plane.
+- **Gathering never crosses the edge of a `--set` cone.** A named family gathers only inside its own
+  cone, and a found one only outside every cone. To give a set its near misses, widen its cone.
+
 ## How it works
 
 - **Density** counts the poles in a circle on the sphere, with the nearest counting most. It's
@@ -90,7 +111,7 @@ too small. A cone of 1° or 2° is no larger than the diamond on an average pole
 
 ## What's proved, and what's tested
 
-Proved, for every run that finishes, at any `--radius` and `--min-size`, and with any sets:
+Proved, for every run that finishes, at any `--radius`, `--min-size` and `--gather`, with any sets:
 - A table that's accepted gives as many faults as it has CSV rows under its header. Choosing the
   separator, reading each cell, naming a bad row and refusing a measurement that stray quotes have
   swallowed are only tested.
@@ -101,10 +122,15 @@ Proved, for every run that finishes, at any `--radius` and `--min-size`, and wit
 - The analysis puts every fault that it's given in exactly one family, or once among the scattered.
 - A named family has only faults that its cone holds, and a found family has none that any cone
   holds. The formula for a fault's angle to a set is only tested.
-- A set's faults are just those in its cone that are nearer to it than to any other set that holds
-  them. It's a family exactly when it has at least `--min-size`.
-- A found family is all the faults in one peak's patch that no cone holds. A patch makes one exactly
-  when those are more than half of it, and at least `--min-size`. Finding patches is only tested.
+- Before gathering, a set's faults are just those in its cone that are nearer to it than to any
+  other set that holds them. It's a family exactly when it has at least `--min-size`.
+- Before gathering, a found family is all the faults in one peak's patch that no cone holds. A patch
+  makes one exactly when those are more than half of it, and at least `--min-size`. Finding patches
+  is only tested.
+- Compared with a run without it, `--gather` makes no family, removes none and takes no fault out of
+  one. A fault that it adds is within DEGREES of the average plane that its family had.
+- A scattered fault is gathered exactly when, of the families that it can join, one is nearer than
+  the rest. The formula for that angle and the mark `(gathered)` are only tested.
 - Families go from the largest down. The order at equal sizes is only tested.
 - If the `--set` options are accepted, there are as many sets as options, and no two have the same
   name. Reading each option is only tested.
@@ -128,6 +154,8 @@ Only tested:
   rims make one vertical family, and reading vertical faults from the other side changes no family.
   A vertical set is the same from either side too.
 - Which sets are listed as too small, and their counts, against a plain model of the rules for sets.
+- That gathering changes nothing else, such as the order at equal sizes or a small set's count,
+  against a plain model of its rules, with sets and without.
 - The projection, density, contours and angles, against geometry that's worked out separately.
 - That the plot and the report show what the analysis found. Tests read the SVG back, and check the
   shading against its key, each arc against its two poles, and the dots, planes, cones, grid,
