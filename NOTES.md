@@ -71,8 +71,8 @@ And these hold too:
 - A peak has to stand 3.5 standard errors above the median density, and 2.5 above any ridge to a
   higher peak. Both must also be under three quarters of its height. So a fault by itself makes
   no found family, whatever `--min-size` says.
-- A found family ends where the density of the other poles falls to a tenth of its peak, or to
-  within 1.5 standard errors of the median. None reaches past the valley between it and another.
+- Before gathering, a found family ends where the density of the other poles falls to a tenth of its
+  peak, or to within 1.5 standard errors of the median, and never past the valley to another.
 - The net has arcs between the four largest families with average planes. The legend has the
   angles between eight, and eight lines of scattered faults, and says when the report has more.
 - Any label on the net that would cover part of a fault's dot moves to clear space inside the rim,
