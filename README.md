@@ -111,37 +111,46 @@ and its families have 66, 38, 28 and 17 faults:
 
 ## What's proved, and what's tested
 
-Proved, for every run that finishes, at any `--radius`, `--min-size` and `--gather`, with any sets:
-- A table that's accepted gives as many faults as it has CSV rows under its header. Choosing the
-  separator, reading each cell, naming a bad row and refusing a measurement that stray quotes have
-  swallowed are only tested.
-- Given a strike and a compass point's bearing, the direction that's chosen is square to the strike
-  and within 70° of the point. One is chosen just when the point is 20° or more from both ends of
-  the strike. All that is to a billionth of a degree. Finding the column, turning letters into a
-  bearing, the case of exactly 20° and rounding the answer to ten places are only tested.
-- The analysis puts every fault that it's given in exactly one family, or once among the scattered.
+The proofs hold for every run that finishes, with any options. They cover how faults are counted and
+grouped. **The geometry that they rely on is only tested:** the formulas for a pole, an angle, an
+average plane, a spread and the density. So are reading the options, and writing the report and the
+plot.
+
+Proved about the input:
+- A table that's accepted gives one fault for each CSV row under its header. But quotes can join
+  several lines into one row, and **ditto marks (`"`) can lose faults with no warning** (see
+  REVIEWS.md). Refusing such quotes, choosing the separator, finding the columns, reading each cell
+  and naming a bad row are only tested.
+- A compass point is accepted exactly when it's at least 20° from both ends of the strike. The dip
+  direction is then square to the strike, on that point's side. This is proved to a billionth of a
+  degree. Turning the letters into a bearing, the case of exactly 20° and rounding the direction to
+  ten places are only tested.
+- If the `--set` options are accepted, each gives one set, and no two sets have the same name.
+
+Proved about the families:
+- Every fault that was read is in exactly one family, or is once among the scattered.
 - A named family has only faults that its cone holds, and a found family has none that any cone
-  holds. The formula for a fault's angle to a set is only tested.
-- Before gathering, a set's faults are just those in its cone that are nearer to it than to any
-  other set that holds them. It's a family exactly when it has at least `--min-size`.
-- Before gathering, a found family is all the faults in one peak's patch that no cone holds. A patch
-  makes one exactly when those are more than half of it, and at least `--min-size`. Finding patches
-  is only tested.
-- Compared with a run without it, `--gather` makes no family, removes none and takes no fault out of
-  one. A fault that it adds is within DEGREES of the average plane that its family had.
-- A scattered fault is gathered exactly when, of the families that it can join, one is nearer than
-  the rest. The formula for that angle and the mark `(gathered)` are only tested.
-- Families go from the largest down. The order at equal sizes is only tested.
-- If the `--set` options are accepted, there are as many sets as options, and no two have the same
-  name. Reading each option is only tested.
-- A family's average plane and spread come from its own faults, and it has a plane exactly when that
-  spread is at most 25°. The density comes from all the faults. The three formulas are only tested.
-- Each pair of families with average planes has exactly one angle, worked out from those two planes,
-  and a diffuse family has none. The formula for the angle is only tested.
+  holds.
+- Before gathering, a fault goes to the nearest set whose cone holds it, or to none if several tie.
+  A set is a family exactly when it gets at least `--min-size` faults.
+- Before gathering, a found family is the faults around one peak of the density, less any that a
+  cone holds. It's a family exactly when more than half are left, and at least `--min-size`. Finding
+  the peaks, and the faults around each, is only tested.
+- Families are numbered from the largest down. The order at equal sizes is only tested.
+- A family's average plane and spread come from its own faults, and the density from all the faults.
+  A family has a plane exactly when its spread is at most 25°.
+- Each pair of families with average planes has one angle, which comes from those two planes. A
+  diffuse family has none.
 - The order of the faults and of the sets changes neither the density nor any family's number, name,
   members, average plane or spread, even in the last digit.
-- Every pole is in the lower hemisphere, and the mesh on which families are found folds opposite
-  points into one. Finding a pole's place on that mesh is only tested.
+- Every pole points into the lower hemisphere, and the grid on which peaks are found counts opposite
+  directions as one point. That faults on opposite rims then share a family is only tested.
+
+Proved about `--gather`:
+- Compared with a run without it, it makes no family, removes none and takes no fault out of one.
+- A fault that it adds is within DEGREES of the average plane that its family had before.
+- A scattered fault joins the nearest family that's within DEGREES and that the cones allow. It
+  stays scattered if there's none, or if several tie. The mark `(gathered)` is only tested.
 
 Only tested:
 - That a row dips to the side that's written or is refused, against an exact model, under each
@@ -161,7 +170,8 @@ Only tested:
   shading against its key, each arc against its two poles, and the dots, planes, cones, grid,
   compass and legend. A script compares the plot with the report on 100,000 faults.
 - That a label that would hide a pole moves to clear space, if there's some nearby.
-- That `--out` never replaces a survey, under each of the headings.
+- That `--out` never replaces a file that starts with a survey's header, under each of the headings.
+  It does replace a survey that's in UTF-16, has CR line ends, or has a title above its header.
 
-Checked at run time: that the survey is UTF-8, and the range of every number in it and of every
-option.
+Checked at run time: that the survey is UTF-8, and that every option and every number that's used is
+in range. A strike isn't used, or checked, in a row whose dip direction is a number.
