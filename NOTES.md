@@ -1,9 +1,7 @@
 # Notes
 
 ## Open questions
-- Should `--gather` be able to cross the edge of a `--set` cone? Its ticket doesn't mention sets, so
-  rule 11 stands: a named family gathers only inside its own cone, and a found one only outside every
-  cone. So a near miss just outside a cone doesn't join that set, unless the cone is widened.
+None.
 
 ## Rules that must always hold
 1. Every fault that I measured is in exactly one family, or is listed as scattered.
@@ -34,6 +32,8 @@ The owner has made these decisions:
   It's scattered if several tie, or if that set is too small.
 - With `--gather`, a scattered fault then joins the nearest family that it can, in one round. Its
   angles are to the exact averages, and are rounded to eight places. It stays if several tie.
+- Gathering never crosses the edge of a `--set` cone. A named family gathers only inside its own
+  cone, and a found one only outside every cone.
 - A found family loses every fault that a cone holds. It stays only if it keeps more than half of
   its faults, and at least `--min-size`.
 - A peak's bar is the same at every radius. Surveys of random directions get a false family about
