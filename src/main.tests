@@ -698,3 +698,52 @@ test "the rift's four near misses are gathered, in the report and on the plot" w
     }
   })
 }
+
+test "quotes that run over a row are refused, with the line where they start" with scenarios {
+  (input, line) = each(
+    (
+      """
+        name,strike,dip,site,rock,by
+        R1,10,60,Wonji,basalt,AB
+        R2,12,61,",","
+        R3,100,30,",","
+        R4,14,62,Gedemsa,tuff,AB
+
+        """,
+      3,
+    ),
+    (
+      """
+        site;rock;by;strike;dip
+        Wonji;basalt;AB;10;60
+        Koka;tuff;AB;11;59
+        ";";";12;61
+        ";";";100;30
+
+        """,
+      4,
+    ),
+    ("strike,dip,\"throw\n10,60,3\n12,61,4\"\n14,62,5\n", 1),
+    ("strike,dip,site\n12,61,\"\n100,30W,\"\n", 2),
+    ("strike,dip,note\n100,30,dry\n10,60,\"scarp\nwet, loose, red\"\n", 3),
+  )
+  reason = "a quote here runs on over a line with enough cells for a row, as ditto marks do"
+  with_tool(() => {
+    expect run_command("--format text", input: input) == refusal(1, "line {line}: {reason}")
+  })
+}
+
+test "a heading or a note may run on over lines that are too short for a row" with scenarios {
+  input = "strike,dip,\"field\nnote\"\n10,60,\"scarp, fresh, 3 m\nwet, loose\"\n"
+    + "100,30,\"\"\"\"\n190,45,\"4\"\" throw\"\n"
+  report = """
+    3 faults: 0 families, 3 scattered
+
+    Scattered
+      line 3: strike 010°, dip 60° E
+      line 5: strike 100°, dip 30° S
+      line 6: strike 190°, dip 45° W
+
+    """
+  check_report("", input, report)
+}
