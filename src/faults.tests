@@ -1,3 +1,4 @@
+import random
 import ./samples { Reading, WholeDip }
 
 fn fault(name: Str, dip_direction: F64, dip: F64) -> Fault {
@@ -142,6 +143,105 @@ test "whatever its notes, a table gives every measurement or is refused" (rows: 
 
       expect faults.map(it => it.plane.dip) == written.map(it => F64(it.reading.dip))
     }
+  }
+}
+
+// Two columns of measurements among up to five of notes, with stray quotes in any line. The numbers
+// can't always be read, and some lines are short of cells.
+fn table_with_strays(edit rng: random.Rng, separator: Str) -> List<Text> {
+  (before, after) = (rng.below(4), rng.below(3))
+  notes =
+    ["x", "\"", "\"", "\"x", "x\"", "\"\"", "\"x{separator}x\""].first_items(rng.between(2, 8))
+  List.filled_by(rng.between(2, 6), at => {
+    is_plain = rng.below(3) == 0
+    var cells = List.filled_by(before + after, _ => {
+      if is_plain { Text("x") } else { notes[rng.below(notes.size)] }
+    })
+
+    measured = if at == 0 {
+      "strike" + separator + "dip"
+    } else {
+      "10" + separator + ["60", "60", "60W", ""][rng.below(4)]
+    }
+
+    cells.insert(before, measured)
+    if at > 0 and rng.below(8) == 0 { _ = cells.pop() }
+    cells.join(separator)
+  })
+}
+
+test "every line that's as wide as the header starts a fault, or the table is refused" (seed: u16) {
+  var rng = random.new(seed), accepted = 0
+  for _ in 0..400 {
+    separator = separators[rng.below(4)]
+    lines = table_with_strays(edit rng, "{Char(separator)}")
+    text = lines.join(["\n", "\r\n"][rng.below(2)])
+    faults = parse(text) catch _ { continue }
+    accepted += 1
+
+    width = csv.rows(text, separator)[0].size
+    full = List
+      .filled_by(lines.size, at => at + 1)
+      .filter(line => line > 1 and lines[line - 1].split(separator).count() >= width)
+    expect full.filter(line => not faults.any(it => it.name == "line {line}")) == []
+  }
+
+  expect accepted > 0
+}
+
+type NoteColumn = Int where 0 <= it <= 2
+type NoteLines = List<FewCells> where 2 <= it.size <= 4
+
+// A table of five columns, in which one note has these numbers of cells on its lines. Its row
+// starts on line 4, or its header on line 2.
+fn table_with_note(lines: NoteLines, column: NoteColumn, ending: Str, is_header: Bool) -> Text {
+  note = lines.map(cells => "x" + ",x".repeat(cells - 1)).join("\n")
+  notes = "x,".repeat(column) + "\"{note}{ending}" + ",x".repeat(2 - column)
+  if is_header { return "\nstrike,dip,{notes}\n1,2,x,x,x\n" }
+  "\nstrike,dip,x,x,x\n1,2,x,x,x\n3,4,{notes}\n5,6,x,x,x\n"
+}
+
+test "a note is refused just when a line after its first has as many cells as the header" (
+  lines: NoteLines,
+  column: NoteColumn,
+  is_header: Bool,
+) {
+  text = table_with_note(lines, column, each("\"", "\"\"\""), is_header)
+    .replace(",", each(",", ";", "\t", "|"))
+    .replace("\n", each("\n", "\r\n"))
+
+  // The cells after the note are on its last line too.
+  if lines[1..].any(cells => cells >= 5) or lines[lines.size - 1] + 2 - column >= 5 {
+    expect parse(text) fails BadSurvey(bad)
+      and bad == BadSurvey { line: if is_header { 2 } else { 4 }, problem: :row_in_quotes }
+  } else {
+    expect parse(text).size == if is_header { 1 } else { 3 }
+  }
+}
+
+test "a row that hides another is named by its first line, even if it breaks further down" {
+  is_header = each(false, true)
+  ending = each("", "\"x", "\",x\"", "\",\"", "\"\rx")
+  text = table_with_note([1, 6, 1], each(0..3), ending, is_header)
+  expect first_bad_line(text.replace(",", each(",", ";", "\t", "|")))
+    == if is_header { 2 } else { 4 }
+}
+
+fn first_bad_line(text: Str) -> Int? {
+  _ = parse(text) catch e {
+    return match e {
+      BadSurvey(bad) => bad.line
+      csv.ParseError(bad) => bad.line
+    }
+  }
+
+  none
+}
+
+test "a broken note that hides no row is named where it breaks" {
+  expect parse(table_with_note([1, 4, 1], 2, "\"x", false)) fails csv.ParseError {
+    line: 6,
+    kind: :text_after_quote,
   }
 }
 
