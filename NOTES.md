@@ -22,6 +22,8 @@ None.
 12. Gathering never takes a fault out of a family, and never makes or removes a family.
 13. A gathered fault is within `--gather` degrees of its family's average plane as it was before
     gathering.
+14. Every line under my header that has as many cells as the header starts a fault of its own, or
+    the run stops and names a line.
 
 ## Other rules
 The owner has made these decisions:
@@ -50,8 +52,8 @@ And these hold too:
   A dip direction's cell that has only spaces is empty.
 - Cells may be separated by commas, semicolons, tabs or bars, and the header decides which. A number
   has a decimal point, never a comma, and may end in `°`. A survey with no rows is refused.
-- A quoted cell may have several lines, but not one that reads as a row with a dip. That's what
-  ditto marks (`"`) make of the rows between them, so it's refused.
+- A row that runs over a full line is named by its first line, even if a quote further down is
+  misplaced too. Any other misplaced quote is named by its own line.
 - A fault with no name is called by its line in the file. Names don't have to be unique.
 - Angles are shown in whole degrees, and strikes by the right-hand rule. A dip that rounds to 90°
   is "vertical", with a strike below 180°, and one that rounds to 0° is "horizontal".

@@ -34,6 +34,16 @@ fault dips to the right of its strike. So if your sides are under another headin
 These can be mixed in one column. A point or an empty cell needs a strike in its row. Any other row
 stops the run, with its line and what's wrong.
 
+A quoted cell may have several lines, but ditto marks (`"`) and stray quotes join lines in the same
+way. So when a row or the header runs over several lines, each line after its first is split at the
+separator, with quotes as ordinary characters. **If any has at least as many cells as the header,
+the survey is refused,** with the line where that row or header starts. The rule has two limits:
+
+- It can refuse a real note, such as one with `wet, loose, red` on its second line in a table of
+  three columns. The cells after a note count toward its last line, so a first column can never have
+  several lines. Put such notes last, or on one line.
+- It can miss a swallowed row that's short of cells, and that fault is then lost with no warning.
+
 | Option | What it does |
 |-|-|
 | `-o`, `--out FILE` | Saves to a file instead of printing |
@@ -118,9 +128,8 @@ plot.
 
 Proved about the input:
 - A table that's accepted gives one fault for each CSV row under its header. But quotes can join
-  several lines into one row, and **ditto marks (`"`) can lose faults with no warning** (see
-  REVIEWS.md). Refusing such quotes, choosing the separator, finding the columns, reading each cell
-  and naming a bad row are only tested.
+  several lines into one row. Refusing such quotes, choosing the separator, finding the columns,
+  reading each cell and naming a bad row are only tested.
 - A compass point is accepted exactly when it's at least 20° from both ends of the strike. The dip
   direction is then square to the strike, on that point's side. This is proved to a billionth of a
   degree. Turning the letters into a bearing, the case of exactly 20° and rounding the direction to
@@ -153,6 +162,8 @@ Proved about `--gather`:
   stays scattered if there's none, or if several tie. The mark `(gathered)` is only tested.
 
 Only tested:
+- That every line with as many cells as the header starts a fault or stops the run, on generated
+  tables with stray quotes in the header and the rows.
 - That a row dips to the side that's written or is refused, against an exact model, under each
   heading. Both ends of a strike give the same plane, for every point and every tenth of a degree.
 - That columns that aren't read change nothing, even if their names are repeated.

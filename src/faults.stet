@@ -14,7 +14,7 @@ pub table Problem     | message: Str {
   side_without_strike | "a compass point or an empty dip direction needs a strike from 0 to 360"
   side_along_strike   | "the compass point is less than 20° from the strike, so it chooses no side"
   bad_dip             | "the dip has to be a number from 0 to 90"
-  row_in_quotes       | "a quote here runs on over another measurement, as ditto marks do"
+  row_in_quotes       | "a quote here runs on over a line with enough cells for a row, as ditto marks do"
   no_faults           | "there are no measurements"
 }
 
@@ -37,17 +37,13 @@ pub fn parse(text: Str) -> List<Fault> {
   separator = separator_of(text)
   spec body = csv.without_bom(text, true)
   var rows = csv.reader(text, separator)  // A `named_reader` would refuse any repeated heading.
-  _ = rows.next()
+  _ = read_row(edit rows, text, separator, none)
   columns = columns_in(rows)
 
   var faults = List<Fault>()
-  while next_row(edit rows, columns) {
+  while next_row(edit rows, text, separator, columns) {
     invariant faults.size + rows_in(rows.remaining(), separator)
       == max(rows_in(body, separator) - 1, 0)
-
-    if hides_a_row(rows.row, columns, separator) {
-      fail BadSurvey { line: rows.line, problem: :row_in_quotes }
-    }
 
     plane = plane_in(rows.row, columns) catch problem {
       fail BadSurvey { line: rows.line, problem }
@@ -81,9 +77,12 @@ fn columns_in(header: csv.Reader) -> Columns {
 }
 
 // Refuses a row that isn't as wide as the header, without reading the rest of a wider one.
-fn next_row(edit rows: csv.Reader, columns: Columns) -> Bool {
+fn next_row(edit rows: csv.Reader, text: Str, separator: csv.Separator, columns: Columns) -> Bool {
   rows.max_cells = columns.count
-  has_row = rows.next() catch csv.ParseError { line, kind: :too_many_cells } {
+  has_row = read_row(edit rows, text, separator, columns.count) catch csv.ParseError {
+    line,
+    kind: :too_many_cells,
+  } {
     fail csv.ParseError { line, kind: :wrong_cell_count }
   }
 
@@ -92,6 +91,40 @@ fn next_row(edit rows: csv.Reader, columns: Columns) -> Bool {
   }
 
   has_row
+}
+
+// Reads a row of `text`, or the header if there's no `width` yet. Two stray quotes make one cell of
+// all that's between them, so it's refused if one of its later lines could be a row.
+fn read_row(edit rows: csv.Reader, text: Str, separator: csv.Separator, width: Size?) -> Bool {
+  has_row = rows.next() catch broken {
+    // The reader names the line where a row breaks, which may be far below the stray quote.
+    if broken.line > rows.line {
+      lines = text.lines()
+      last = if broken.kind is :unclosed_quote { lines.size } else { broken.line }
+      refuse_hidden_rows(rows, lines[rows.line..last], separator, width)
+    }
+
+    fail broken
+  }
+
+  if has_row and rows.row.any(cell => cell.has('\n')) {
+    unquoted = rows.row.join("{Char(separator)}")
+    refuse_hidden_rows(rows, unquoted.lines()[1..], separator, width)
+  }
+
+  has_row
+}
+
+fn refuse_hidden_rows(
+  rows: csv.Reader,
+  later_lines: [Str],
+  separator: csv.Separator,
+  width: Size?,
+) {
+  header_cells = width else rows.row.size
+  if later_lines.any(line => line.split(separator).count() >= header_cells) {
+    fail BadSurvey { line: rows.line, problem: :row_in_quotes }
+  }
 }
 
 const separators: List<csv.Separator> = [',', ';', '\t', '|']
@@ -127,22 +160,6 @@ fn column_name(heading: Str) -> Text {
 
 // Blank lines aren't rows.
 spec fn rows_in(text: [u8], separator: u8) -> Int { csv.table_of(text, separator).size }
-
-// Two stray quotes in a column make one cell of all that's between them. Unlike a note of several
-// lines, that cell has a line which is as wide as the table, with a number under the dip.
-fn hides_a_row(row: [Text], columns: Columns, separator: csv.Separator) -> Bool {
-  for column, cell in row {
-    if not cell.has('\n') { continue }
-    gap = "{Char(separator)}"
-    in_place = gap.repeat(column) + cell + gap.repeat(row.size - 1 - column)
-    for line in in_place.lines() {
-      cells = line.split(separator).list()
-      if cells.size == row.size and degrees_of(cells[columns.dip]) is not none { return true }
-    }
-  }
-
-  false
-}
 
 fn plane_in(row: [Text], columns: Columns) -> Plane {
   dip = dip_in(row, columns) else fail Problem.bad_dip

@@ -113,13 +113,15 @@ test "ditto marks don't swallow a measurement" {
   expect parse(text) fails BadSurvey { line: 3, .. }
 }
 
-table Note | cell: Str                             | is_sound: Bool {
-  plain    | "fresh"                               | true
-  quoted   | "\"fresh, open\""                     | true
-  wrapped  | "\"fresh,\nopen, wet, red,\r\n2, 5\"" | true
-  ditto    | "\""                                  | false
-  opened   | "\"fresh"                             | false
-  closed   | "5\""                                 | false
+// In the first column, a note of several lines leaves a whole row on its last.
+table Note | cell: Str                             | is_sound_first: Bool | is_sound_last: Bool {
+  plain    | "fresh"                               | true                 | true
+  quoted   | "\"fresh, open\""                     | true                 | true
+  wrapped  | "\"fresh,\nopen, wet, red\r\n2, 5\""  | false                | true
+  wide     | "\"fresh,\nopen, wet, red,\r\n2, 5\"" | false                | false
+  ditto    | "\""                                  | false                | false
+  opened   | "\"fresh"                             | false                | false
+  closed   | "5\""                                 | false                | false
 }
 
 data NotedRow { before: Note, reading: Reading, after: Note }
@@ -137,7 +139,7 @@ test "whatever its notes, a table gives every measurement or is refused" (rows: 
       )
       text = "name,dip_direction,dip,notes{newline}{lines.join(newline)}".replace(",", separator)
       faults = parse(text) catch _ {
-        expect written.any(it => not it.before.is_sound or not it.after.is_sound)
+        expect written.any(it => not it.before.is_sound_first or not it.after.is_sound_last)
         continue
       }
 

@@ -78,7 +78,7 @@ test "a diffuse family is reported without a plane" with scenarios {
 
 test "a name can't add lines to the report" with scenarios {
   with_tool(() => {
-    report = run_command("--format text", input: "name,strike,dip\n\"a\nb\",0,0").stdout
+    report = run_command("--format text", input: "strike,dip,name\n0,0,\"a\nb\"").stdout
     expect report == "1 fault: 0 families, 1 scattered\n\nScattered\n  a\u{fffd}b: horizontal\n"
   })
 }
