@@ -195,3 +195,18 @@ test "no label hides a pole in the rift example" {
   expect dots.size == 156
   expect drawn.tags().filter(it => dots.any(dot => it.touches(dot))).is_empty()
 }
+
+fn survey_of(rows: Str) -> Analysis {
+  analyze(
+    faults.parse("strike,dip\n" + rows.words().map(row => "{row}\n".repeat(5)).join("")),
+    20.0,
+    5,
+  )
+}
+
+test "an angle can be read where its arc runs along another" {
+  (rows, words) = each(("0,60 0,10 180,30", "F1–F3 90°"), ("0,10 0,45 0,80", "F1–F3 70°"))
+  tags = Picture.of(plot.draw(survey_of(rows), "Test")).tags()
+  [label] = tags.filter(it => it.words == words) else panic("there's one {words}")
+  expect tags.filter(it => it != label and it.gap_to(label) < 0.0) == []
+}

@@ -102,6 +102,13 @@ pub fn Tag.touches(self, dot: Element) -> Bool {
   (dot.spot() - nearest).length() < @size.y / 2.0 + dot.number("r") + 0.2
 }
 
+// The space between two tags, which is negative if they overlap.
+pub fn Tag.gap_to(self, other: Tag) -> F64 {
+  straight = (@size.x - @size.y + other.size.x - other.size.y) / 2.0
+  apart = other.spot - @spot
+  (apart - vec2(apart.x.clamp(-straight, straight), 0.0)).length() - (@size.y + other.size.y) / 2.0
+}
+
 // A fault's dot is a circle with a title.
 pub fn Picture.dots(self) -> List<Element> {
   var dots = List<Element>()
