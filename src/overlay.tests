@@ -3,7 +3,7 @@ import ./analysis { analyze }
 import ./faults
 import ./picture { Element, Picture, Tag, point }
 import ./plot
-import ./samples { Reading, Survey, crowded, faults_of, pole, ring }
+import ./samples { Reading, Survey, crowded, evenly_spread, faults_of, pole, ring }
 
 fn overlay_of(poles: [Pole]) -> Overlay { draw(analyze(faults_of(poles), 20.0, 5)) }
 
@@ -152,10 +152,55 @@ fn ends_of(path: Element) -> List<Vec2<F64>> {
   [points[0], points[points.size - 1]]
 }
 
+// Whether a tag could be within 88 pixels of `home`, inside the rim and off all the others. The
+// plot looks every 4 pixels and leaves 2, so it has to find any place with 5 pixels to spare.
+fn has_room(label: Tag, home: Vec2<F64>, others: [Tag], drawn: Picture) -> Bool {
+  near = others.filter(it => (it.spot - home).length() < 200.0)
+  end = vec2((label.size.x - label.size.y) / 2.0, 0.0)
+  for y in -85..=85 by 5 {
+    for x in -85..=85 by 5 {
+      moved = Tag { ..label, spot: home + vec2(F64(x), F64(y)) }
+      is_inside = [moved.spot - end, moved.spot + end].all(
+        it => (it - drawn.center).length() + label.size.y / 2.0 + 3.0 < drawn.radius
+      )
+      if is_inside and x * x + y * y <= 85 * 85 and near.all(it => it.gap_to(moved) >= 5.0) {
+        return true
+      }
+    }
+  }
+
+  false
+}
+
+// No label overlaps another while it has room to move. Returns how many overlap for want of it.
+fn check_labels(analysis: Analysis, drawn: Picture) -> Int {
+  tags = drawn.tags().filter(it => drawn.is_on_net(it.spot))
+  poles = diamonds_in(drawn).map(it => middle_of(it))
+  diamonds = poles.map(spot => Tag { words: "", spot, size: vec2(22.0, 22.0), fill: "", ink: "" })
+  names = analysis.averages().map(((family, _)) => "F{family + 1}")
+
+  var stuck = 0
+  for at, label in tags {
+    others = tags[..at] + tags[at + 1..]
+    if others.all(it => it.gap_to(label) >= 0.0) { continue }
+    home = if label.fill == "white" and names.find(label.words) is some(named) {
+      poles[named]
+    } else {
+      label.spot
+    }
+
+    expect not has_room(label, home, others + diamonds, drawn)
+    stuck += 1
+  }
+
+  stuck
+}
+
 fn check_overlay(analysis: Analysis) {
   drawn = Picture.of(plot.draw(analysis, "Test"))
   check_planes(analysis, drawn)
   check_arcs(analysis, drawn)
+  _ = check_labels(analysis, drawn)
 }
 
 test "planes and arcs belong to the right families when a diffuse one comes first" {
@@ -209,4 +254,28 @@ test "an angle can be read where its arc runs along another" {
   tags = Picture.of(plot.draw(survey_of(rows), "Test")).tags()
   [label] = tags.filter(it => it.words == words) else panic("there's one {words}")
   expect tags.filter(it => it != label and it.gap_to(label) < 0.0) == []
+}
+
+// Their arcs all run along one level line, which is the way that labels are longest.
+test "no label covers another where four families strike near north" (seed: u16) {
+  set_time_limit(120s)
+  var rng = random.new(seed)
+  poles = List.filled_by(4, _ => pole(rng.between(85, 96) + 180 * rng.below(2), rng.below(91)))
+  analysis = analyze(faults_of(five_of_each(poles)), 10.0, 5)
+  expect check_labels(analysis, Picture.of(plot.draw(analysis, "Test"))) == 0
+}
+
+test "nor where there are dots everywhere" {
+  poles = [pole(90, 10), pole(90, 45), pole(90, 80)].flat_map(it => List.filled(300, it))
+  analysis = analyze(faults_of(poles + evenly_spread(2000)), 20.0, 5)
+  expect analysis.angles.size == 3
+  expect check_labels(analysis, Picture.of(plot.draw(analysis, "Test"))) == 0
+}
+
+test "nor on a net that's full of planes, while there's room" {
+  set_time_limit(120s)
+  count = each(40, 120, 200)
+  analysis = analyze(faults_of(five_of_each(evenly_spread(count))), 5.0, 5)
+  expect analysis.averages().size >= count * 3 / 4
+  _ = check_labels(analysis, Picture.of(plot.draw(analysis, "Test")))
 }
