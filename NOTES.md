@@ -24,6 +24,7 @@ None.
     gathering.
 14. Every line under my header that has as many cells as the header starts a fault of its own, or
     the run stops and names a line.
+15. No label on the net covers another while there's room within its reach.
 
 ## Other rules
 The owner has made these decisions:
@@ -77,8 +78,10 @@ And these hold too:
   peak, or to within 1.5 standard errors of the median, and never past the valley to another.
 - The net has arcs between the four largest families with average planes. The legend has the
   angles between eight, and eight lines of scattered faults, and says when the report has more.
-- Any label on the net that would cover part of a fault's dot moves to clear space inside the rim,
-  along its own arc or plane if it can. It stays if there's none within 88 pixels of it, or of the
-  average pole that it names. No other label moves.
+- A label that moves goes along its own arc or plane if it can. Clear space is inside the rim, and
+  2 pixels from every dot, diamond and other label. A family's label also keeps off the other planes,
+  unless that would leave it on a label.
+- Of two labels that overlap, one that has clear space moves before one that would cover dots.
+  Otherwise an angle's label moves before a plane's, and a plane's before a pole's.
 - `--out` replaces its file all at once, and refuses to replace a survey: any file that starts with
   a survey's header, or that it can't read to find out.

@@ -118,6 +118,11 @@ and its families have 66, 38, 28 and 17 faults:
 - **The average plane** comes from the main eigenvector of the family's orientation tensor. The
   *spread* is the root mean square of the poles' angles to it. Over 25°, there's no average plane.
 - **The angle** between two planes is the acute one.
+- **A label** that would cover a dot or another label moves to clear space. Its reach is 88 pixels
+  from where it was, or from the average pole that it names, and room is looked for every 4 pixels.
+  With no clear space in reach, a label on a dot stays, and one on another label may cover dots
+  instead. If that fails too, **it stays, and one label covers the other.** The report has every
+  angle.
 
 ## What's proved, and what's tested
 
@@ -180,7 +185,8 @@ Only tested:
 - That the plot and the report show what the analysis found. Tests read the SVG back, and check the
   shading against its key, each arc against its two poles, and the dots, planes, cones, grid,
   compass and legend. A script compares the plot with the report on 100,000 faults.
-- That a label that would hide a pole moves to clear space, if there's some nearby.
+- That a label that would hide a pole moves to clear space, if there's some nearby, and that no label
+  covers another while it has room, on generated plots and with up to 200 families.
 - That `--out` never replaces a file that starts with a survey's header, under each of the headings.
   It does replace a survey that's in UTF-16, has CR line ends, or has a title above its header.
 

@@ -51,34 +51,90 @@ const margin = 2.0
 
 const diamond_radius = 11.0
 
-// Moves each label that covers a dot to clear space nearby, if there is any. This comes after they
-// have all been placed, so that a move doesn't change where the others go.
+// Labels that are nearer than this overlap by their borders.
+const border = 0.8
+
+// Moves each label that covers a dot or another label to clear space nearby, if there is any. One
+// that's still on a label may then cover dots instead. This comes after they have all been placed,
+// so that a move doesn't change where the others go.
 pub fn uncover(edit labels: [Label], dots: [Vec2<F64>], dot_radius: F64) {
   for at in 0..labels.size {
     outline = labels[at].outline()
     if not dots.any(dot => outline.gap_to(dot) < dot_radius) { continue }
-    labels[at].spot = clear_spot(at, labels, dots, dot_radius) else continue
+    labels[at].spot = new_spot(at, labels, dots, dot_radius, may_cover_dots: false) else continue
+  }
+
+  // A move may make room for an earlier label. This ends, since no label moves onto another.
+  for may_cover_dots in [false, true] {
+    while separate(edit labels, dots, dot_radius, may_cover_dots) {}
   }
 }
 
-fn clear_spot(at: Int, labels: [Label], dots: [Vec2<F64>], dot_radius: F64) -> Vec2<F64>? {
-  label = labels[at]
-  home = Outline { ..label.outline(), middle: label.pole else label.spot }
-  near_dots = dots.filter(dot => home.gap_to(dot) < F64(reach) + dot_radius + margin)
-  others = (labels[..at] + labels[at + 1..]).map(other => other.outline())
-  diamonds = labels.filter_map(other => other.pole)
-
-  for spot in nearby(label.choices, home.middle) + nearby(grid_around(home.middle), home.middle) {
-    moved = Outline { ..home, middle: spot }
-    is_clear = moved.is_inside_rim()
-      and others.all(other => moved.gap_between(other) >= margin)
-      and diamonds.all(diamond => moved.gap_to(diamond) >= diamond_radius + margin)
-      and label.avoids.all(point => moved.gap_to(point) >= margin)
-      and near_dots.all(dot => moved.gap_to(dot) >= dot_radius + margin)
-    if is_clear { return spot }
+// Moves each label that overlaps another, if it can. Returns whether any did.
+fn separate(
+  edit labels: [Label],
+  dots: [Vec2<F64>],
+  dot_radius: F64,
+  may_cover_dots: Bool,
+) -> Bool {
+  var has_moved = false
+  for at in 0..labels.size {
+    outline = labels[at].outline()
+    if outlines_around(at, labels).all(other => outline.gap_between(other) >= border) { continue }
+    labels[at].spot = new_spot(at, labels, dots, dot_radius, may_cover_dots) else continue
+    has_moved = true
   }
 
-  none
+  has_moved
+}
+
+// The best clear spot. If it may cover dots, then failing that the best one that's off the planes
+// it avoids, and last any that's free.
+fn new_spot(
+  at: Int,
+  labels: [Label],
+  dots: [Vec2<F64>],
+  dot_radius: F64,
+  may_cover_dots: Bool,
+) -> Vec2<F64>? {
+  label = labels[at]
+  home = label.home()
+  near_planes = label.avoids.filter(point => home.gap_to(point) < F64(reach) + margin)
+  free = free_places(at, labels)
+  off_planes = free.filter(place => near_planes.all(point => place.gap_to(point) >= margin))
+
+  if not off_planes.is_empty() {
+    near_dots = dots.filter(dot => home.gap_to(dot) < F64(reach) + dot_radius + margin)
+    for place in off_planes {
+      if near_dots.all(dot => place.gap_to(dot) >= dot_radius + margin) { return place.middle }
+    }
+  }
+
+  if not may_cover_dots { return none }
+  (off_planes.first() else free.first())?.middle
+}
+
+// Where a label could be, inside the rim and off the other labels and the diamonds. Its own choices
+// come first.
+fn free_places(at: Int, labels: [Label]) -> List<Outline> {
+  home = labels[at].home()
+  others = outlines_around(at, labels).filter(it => home.gap_between(it) < F64(reach) + margin)
+  diamonds = labels.filter_map(other => other.pole)
+  spots = nearby(labels[at].choices, home.middle) + nearby(grid_around(home.middle), home.middle)
+  spots
+    .map(spot => Outline { ..home, middle: spot })
+    .filter(
+      place => place.is_inside_rim()
+        and others.all(other => place.gap_between(other) >= margin)
+        and diamonds.all(diamond => place.gap_to(diamond) >= diamond_radius + margin)
+    )
+}
+
+// The outlines of all the labels but one.
+fn outlines_around(at: Int, labels: [Label]) -> List<Outline> {
+  var outlines = labels.map(label => label.outline())
+  _ = outlines.swap_remove(at)
+  outlines
 }
 
 // The spots that are within reach, nearest first.
@@ -103,6 +159,9 @@ data Outline { middle: Vec2<F64>, half_length: F64 }
 fn Label.outline(self) -> Outline {
   Outline { middle: @spot, half_length: width_of(@words) / 2.0 - half_height }
 }
+
+// The label at the middle of its reach.
+fn Label.home(self) -> Outline { Outline { ..@outline(), middle: @pole else @spot } }
 
 // It's negative for a point inside.
 fn Outline.gap_to(self, point: Vec2<F64>) -> F64 {

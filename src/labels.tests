@@ -17,7 +17,7 @@ fn uncovered(take labels: List<Label>, dots: [Vec2<F64>]) -> Vec2<F64> {
   labels[0].spot - center
 }
 
-test "a label moves only if it covers part of a dot, and no farther than it needs to" {
+test "a label by itself moves only if it covers part of a dot, and no farther than it needs to" {
   expect uncovered([label_at(center)], [center + vec2(17.1, 0.0)]) == vec2(0.0, 0.0)
   expect uncovered([label_at(center)], [center + vec2(16.9, 0.0)]) == vec2(-4.0, 0.0)
   expect uncovered([label_at(center)], [center]) == vec2(0.0, -16.0)
@@ -43,4 +43,65 @@ test "a label doesn't move onto another, onto an average pole or a plane, or ove
 
 test "with no clear space nearby, a label stays" {
   expect uncovered([label_at(center)], grid_around(center)) == vec2(0.0, 0.0)
+}
+
+// Where all the labels end up, from the center of the net.
+fn separated(take labels: List<Label>, dots: [Vec2<F64>]) -> List<Vec2<F64>> {
+  uncover(edit labels, dots, 4.0)
+  labels.map(label => label.spot - center)
+}
+
+const unmoved = vec2(0.0, 0.0)
+
+test "of two labels that overlap, even by their borders, one moves" {
+  apart = vec2(26.875, 0.0)
+  touching = vec2(26.75, 0.0)
+  expect separated([label_at(center), label_at(center + apart)], []) == [unmoved, apart]
+  expect separated([label_at(center), label_at(center + touching)], [])
+    == [vec2(-4.0, 0.0), touching]
+}
+
+test "with no clear space, a label covers dots instead of a label, and another plane last" {
+  dots = grid_around(center)
+  own = vec2(40.0, 0.0)
+  first = Label { ..label_at(center), choices: [center + own] }
+  expect separated([first, label_at(center)], dots) == [own, unmoved]
+  expect separated([Label { ..first, avoids: [center + own] }, label_at(center)], dots)
+    == [vec2(0.0, -24.0), unmoved]
+  expect separated([Label { ..first, avoids: dots }, label_at(center)], dots) == [own, unmoved]
+}
+
+test "of two labels, the one that has clear space moves" {
+  hemmed_in = Label { ..label_at(center), avoids: grid_around(center) }
+  expect separated([hemmed_in, label_at(center)], []) == [unmoved, vec2(0.0, -24.0)]
+}
+
+// They fill all the room within reach of the center, and don't overlap.
+fn packed_labels() -> List<Label> {
+  List.filled_by(81, at => label_at(center + vec2(F64(at % 9 - 4) * 27.0, F64(at / 9 - 4) * 22.0)))
+}
+
+test "with no room at all, labels stay on each other" {
+  labels = packed_labels() + [label_at(center)]
+  expect separated(labels, []) == labels.map(label => label.spot - center)
+}
+
+type Offset = Int where -100 <= it <= 100
+
+test "a label that covers nothing stays, and one that moves ends near, and off the others" (
+  spots: List<(Offset, Offset)>,
+  dot_spots: List<(Offset, Offset)>,
+) {
+  before = spots.map(((x, y)) => label_at(center + vec2(F64(x), F64(y))))
+  dots = dot_spots.map(((x, y)) => center + vec2(F64(x), F64(y)))
+  var after = copy before
+  uncover(edit after, dots, 4.0)
+  for at, label in before {
+    if after[at].spot == label.spot { continue }
+    was = label.outline()
+    expect dots.any(dot => was.gap_to(dot) < 4.0)
+      or outlines_around(at, before).any(it => was.gap_between(it) < 0.8)
+    expect (after[at].spot - label.spot).length() <= 88.0
+    expect outlines_around(at, after).all(it => after[at].outline().gap_between(it) >= 2.0)
+  }
 }

@@ -68,13 +68,22 @@ fn is_on(points: [Vec2<F64>], spot: Vec2<F64>) -> Bool {
   points.any(it => (it - spot).length() < 0.3)
 }
 
-// A tag is on its line, or else it's in clear space near a spot on the line where it hid a dot.
+// A tag is on its line, or else it's near a spot on the line where it hid a dot, and is now clear
+// of dots. Or it has moved off another tag, and is now clear of those.
 fn labels_line(label: Tag, points: [Vec2<F64>], drawn: Picture) -> Bool {
   if is_on(points, label.spot) { return true }
   dots = drawn.dots()
   near =
     points.filter(spot => (spot - label.spot).length() < 89.0).map(spot => Tag { ..label, spot })
-  not dots.any(dot => label.touches(dot)) and near.any(was => dots.any(dot => was.touches(dot)))
+  if not dots.any(dot => label.touches(dot))
+      and near.any(was => dots.any(dot => was.touches(dot))) {
+    return true
+  }
+
+  // The other tag may have moved too.
+  others = drawn.tags().filter(it => it != label)
+  others.all(it => it.gap_to(label) > 0.0)
+    and near.any(was => others.any(it => it.gap_to(was) < 89.0))
 }
 
 // Each average plane is drawn whole, and it and its pole have their family's color and name.
