@@ -181,16 +181,18 @@ fn has_room(label: Tag, home: Vec2<F64>, others: [Tag], drawn: Picture) -> Bool 
   false
 }
 
-// No label overlaps another while it has room to move. Returns how many overlap for want of it.
+// No label overlaps another, a diamond or the compass while it has room to move. Returns how many
+// overlap for want of it.
 fn check_labels(analysis: Analysis, drawn: Picture) -> Int {
   tags = drawn.tags().filter(it => drawn.is_on_net(it.spot))
   poles = diamonds_in(drawn).map(it => middle_of(it))
   diamonds = poles.map(spot => Tag { words: "", spot, size: vec2(22.0, 22.0), fill: "", ink: "" })
+  fixed = diamonds + drawn.compass()
   names = analysis.averages().map(((family, _)) => "F{family + 1}")
 
   var stuck = 0
   for at, label in tags {
-    others = tags[..at] + tags[at + 1..]
+    others = tags[..at] + tags[at + 1..] + fixed
     if others.all(it => it.gap_to(label) >= 0.0) { continue }
     home = if label.fill == "white" and names.find(label.words) is some(named) {
       poles[named]
@@ -198,7 +200,7 @@ fn check_labels(analysis: Analysis, drawn: Picture) -> Int {
       label.spot
     }
 
-    expect not has_room(label, home, others + diamonds, drawn)
+    expect not has_room(label, home, others, drawn)
     stuck += 1
   }
 
@@ -287,4 +289,19 @@ test "nor on a net that's full of planes, while there's room" {
   analysis = analyze(faults_of(five_of_each(evenly_spread(count))), 5.0, 5)
   expect analysis.averages().size >= count * 3 / 4
   _ = check_labels(analysis, Picture.of(plot.draw(analysis, "Test")))
+}
+
+test "no label covers the compass, all around the rim" {
+  for direction in 0..180 by 10 {
+    analysis =
+      analyze(faults_of(five_of_each([pole(direction, 90), pole(direction + 60, 90)])), 20.0, 5)
+    expect check_labels(analysis, Picture.of(plot.draw(analysis, "Test"))) == 0
+  }
+}
+
+test "no diamond covers an angle's label, where the arc is short and there are dots everywhere" {
+  poles = [pole(90, 30), pole(90, 42)].flat_map(it => List.filled(300, it))
+  analysis = analyze(faults_of(poles + evenly_spread(2000)), 7.0, 5)
+  expect analysis.angles.size == 1
+  expect check_labels(analysis, Picture.of(plot.draw(analysis, "Test"))) == 0
 }

@@ -136,6 +136,21 @@ pub fn Picture.tags(self) -> List<Tag> {
   tags
 }
 
+// The compass's words, in boxes that just hold their letters.
+pub fn Picture.compass(self) -> List<Tag> {
+  around = @elements.filter(
+    it => it.name == "text" and (it.spot() - @center).length().is_near(@radius + 27.0, 10.0)
+  )
+  expect around.size == 12
+  around.map(it => Tag {
+    words: it.text,
+    spot: it.spot() - vec2(0.0, 5.0),
+    size: vec2(if it.text.size == 1 { 14.0 } else { 26.0 }, 14.0),
+    fill: "none",
+    ink: it.get("fill"),
+  })
+}
+
 pub fn Picture.is_on_net(self, spot: Vec2<F64>) -> Bool {
   (spot - @center).length() < @radius + 0.2
 }
