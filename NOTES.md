@@ -82,6 +82,7 @@ And these hold too:
   2 pixels from every dot, diamond and other label. A family's label also keeps off the other planes,
   unless that would leave it on a label.
 - Of two labels that overlap, one that has clear space moves before one that would cover dots.
-  Otherwise an angle's label moves before a plane's, and a plane's before a pole's.
+  Otherwise an angle's label moves before a plane's, and a plane's before a pole's. The compass's
+  words and the diamonds count as labels that never move.
 - `--out` replaces its file all at once, and refuses to replace a survey: any file that starts with
   a survey's header, or that it can't read to find out.

@@ -1,6 +1,6 @@
 // Finds room on the page for labels.
 import vectors { Vec2, vec2 }
-import ./canvas { center, radius }
+import ./canvas { center, compass_spot, radius }
 
 // The distances, in pixels, beyond which more room doesn't help.
 const room_from_labels = 32.0
@@ -70,7 +70,8 @@ pub fn uncover(edit labels: [Label], dots: [Vec2<F64>], dot_radius: F64) {
   }
 }
 
-// Moves each label that overlaps another, if it can. Returns whether any did.
+// Moves each label that overlaps another, a diamond or the compass, if it can. Returns whether any
+// did.
 fn separate(
   edit labels: [Label],
   dots: [Vec2<F64>],
@@ -114,26 +115,32 @@ fn new_spot(
   (off_planes.first() else free.first())?.middle
 }
 
-// Where a label could be, inside the rim and off the other labels and the diamonds. Its own choices
-// come first.
+// Where a label could be, inside the rim and off all that it mustn't overlap. Its own choices come
+// first.
 fn free_places(at: Int, labels: [Label]) -> List<Outline> {
   home = labels[at].home()
   others = outlines_around(at, labels).filter(it => home.gap_between(it) < F64(reach) + margin)
-  diamonds = labels.filter_map(other => other.pole)
   spots = nearby(labels[at].choices, home.middle) + nearby(grid_around(home.middle), home.middle)
   spots
     .map(spot => Outline { ..home, middle: spot })
     .filter(
-      place => place.is_inside_rim()
-        and others.all(other => place.gap_between(other) >= margin)
-        and diamonds.all(diamond => place.gap_to(diamond) >= diamond_radius + margin)
+      place => place.is_inside_rim() and others.all(other => place.gap_between(other) >= margin)
     )
 }
 
-// The outlines of all the labels but one.
+// What one label mustn't overlap: the other labels, the diamonds and the compass's words.
 fn outlines_around(at: Int, labels: [Label]) -> List<Outline> {
   var outlines = labels.map(label => label.outline())
   _ = outlines.swap_remove(at)
+  for pole in labels.filter_map(label => label.pole) {
+    outlines.push(Outline { middle: pole, half_length: 0.0, half_height: diamond_radius })
+  }
+
+  for bearing in 0..360 by 30 {
+    half_length = if bearing % 90 == 0 { 0.0 } else { 6.0 }  // a letter, or a number of degrees
+    outlines.push(Outline { middle: compass_spot(bearing), half_length, half_height: 7.0 })
+  }
+
   outlines
 }
 
@@ -153,11 +160,11 @@ fn grid_around(home: Vec2<F64>) -> List<Vec2<F64>> {
   spots
 }
 
-// A label's box is all that's within `half_height` of a level line, `half_length` each way.
-data Outline { middle: Vec2<F64>, half_length: F64 }
+// A box is all that's within `half_height` of a level line, `half_length` each way.
+data Outline { middle: Vec2<F64>, half_length: F64, half_height: F64 }
 
 fn Label.outline(self) -> Outline {
-  Outline { middle: @spot, half_length: width_of(@words) / 2.0 - half_height }
+  Outline { middle: @spot, half_length: width_of(@words) / 2.0 - half_height, half_height }
 }
 
 // The label at the middle of its reach.
@@ -166,15 +173,15 @@ fn Label.home(self) -> Outline { Outline { ..@outline(), middle: @pole else @spo
 // It's negative for a point inside.
 fn Outline.gap_to(self, point: Vec2<F64>) -> F64 {
   past_end = max((point.x - @middle.x).abs() - @half_length, 0.0)
-  vec2(past_end, point.y - @middle.y).length() - half_height
+  vec2(past_end, point.y - @middle.y).length() - @half_height
 }
 
 fn Outline.gap_between(self, other: Outline) -> F64 {
   both = Outline { ..self, half_length: @half_length + other.half_length }
-  both.gap_to(other.middle) - half_height
+  both.gap_to(other.middle) - other.half_height
 }
 
 fn Outline.is_inside_rim(self) -> Bool {
   offset = @middle - center
-  vec2(offset.x.abs() + @half_length, offset.y).length() + half_height <= radius
+  vec2(offset.x.abs() + @half_length, offset.y).length() + @half_height <= radius
 }

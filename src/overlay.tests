@@ -64,6 +64,13 @@ fn diamonds_in(drawn: Picture) -> List<Element> {
   )
 }
 
+// The diamonds and the compass's words, which count as labels that never move.
+fn fixed_marks(drawn: Picture) -> List<Tag> {
+  size = vec2(22.0, 22.0)
+  diamonds_in(drawn).map(it => Tag { words: "", spot: middle_of(it), size, fill: "", ink: "" })
+    + drawn.compass()
+}
+
 fn is_on(points: [Vec2<F64>], spot: Vec2<F64>) -> Bool {
   points.any(it => (it - spot).length() < 0.3)
 }
@@ -81,7 +88,7 @@ fn labels_line(label: Tag, points: [Vec2<F64>], drawn: Picture) -> Bool {
   }
 
   // The other tag may have moved too.
-  others = drawn.tags().filter(it => it != label)
+  others = drawn.tags().filter(it => it != label) + fixed_marks(drawn)
   others.all(it => it.gap_to(label) > 0.0)
     and near.any(was => others.any(it => it.gap_to(was) < 89.0))
 }
@@ -186,8 +193,7 @@ fn has_room(label: Tag, home: Vec2<F64>, others: [Tag], drawn: Picture) -> Bool 
 fn check_labels(analysis: Analysis, drawn: Picture) -> Int {
   tags = drawn.tags().filter(it => drawn.is_on_net(it.spot))
   poles = diamonds_in(drawn).map(it => middle_of(it))
-  diamonds = poles.map(spot => Tag { words: "", spot, size: vec2(22.0, 22.0), fill: "", ink: "" })
-  fixed = diamonds + drawn.compass()
+  fixed = fixed_marks(drawn)
   names = analysis.averages().map(((family, _)) => "F{family + 1}")
 
   var stuck = 0

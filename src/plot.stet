@@ -60,7 +60,7 @@ fn compass() -> Html {
     is_labeled = bearing % 30 == 0
     ticks.push(net.Curve { points: [toward, toward.scale(if is_labeled { 1.028 } else { 1.015 })] })
 
-    spot = on_page(toward.scale(1.075)) + vec2(0.0, 5.0)
+    spot = canvas.compass_spot(bearing) + vec2(0.0, 5.0)
     if bearing % 90 == 0 {
       labels.push(text_at(spot, :centered_heading, ["N", "E", "S", "W"][bearing / 90]))
     } else if is_labeled {
