@@ -1,6 +1,7 @@
 import random
 import ./analysis { analyze }
-import ./picture { Picture }
+import ./faults { Fault }
+import ./picture { Element, Picture }
 import ./plot
 import ./samples { crowded, evenly_spread, faults_of, pole, ring, set }
 import ./sets { NamedSet }
@@ -90,4 +91,18 @@ test "the legend names each set, counts those that are too small, and explains t
 
 test "with no sets, the legend doesn't mention them" {
   expect not words_for(List.filled(9, pole(90, 90))).lower_ascii().contains("set")
+}
+
+// The lines under "Scattered", in a plot whose faults have these names and make no family.
+fn scattered_lines(names: [Text]) -> List<Element> {
+  faults = names.map(name => Fault { name, plane: pole(100, 60).plane() })
+  drawn = Picture.of(plot.draw(analyze(faults, 20.0, names.size + 1), "Test"))
+  heading = drawn.elements.find_where(it => it.text == "Scattered") else panic("there's a list")
+  drawn.elements[heading + 1..]
+}
+
+test "two long names in capitals get a line each, and short ones share" {
+  long: List<Text> = ["KOKA_DAM_DOWNSTREAM_W01", "KOKA_DAM_DOWNSTREAM_W02"]
+  expect scattered_lines(long).map(it => it.text) == long
+  expect scattered_lines(["R054", "R055", "R056"]).map(it => it.text) == ["R054, R055, R056"]
 }
