@@ -106,3 +106,52 @@ test "two long names in capitals get a line each, and short ones share" {
   expect scattered_lines(long).map(it => it.text) == long
   expect scattered_lines(["R054", "R055", "R056"]).map(it => it.text) == ["R054, R055, R056"]
 }
+
+// Some characters' widths in Helvetica and Arial, in thousandths of the font's size. The first
+// three are the widest that they have in ASCII.
+table Glyph  | char: Str | width: Int {
+  at_sign    | "@"       | 1015
+  big_w      | "W"       | 944
+  percent    | "%"       | 889
+  big_m      | "M"       | 833
+  big_o      | "O"       | 778
+  big_a      | "A"       | 667
+  digit      | "0"       | 556
+  underscore | "_"       | 556
+  small_i    | "i"       | 222
+}
+
+type RunLength = Int where 1 <= it <= 40
+
+// Each name is one character, repeated.
+fn check_scattered(runs: [(Glyph, RunLength)]) {
+  lines = scattered_lines(runs.map(((glyph, length)) => glyph.char.repeat(length)))
+  lists = lines.filter(it => not it.text.starts_with("and "))
+  expect lists.size <= 8
+
+  var listed = 0
+  for line in lists {
+    on_line = runs[listed..listed + line.text.count(", ") + 1]
+    expect line.text == on_line.map(((glyph, length)) => glyph.char.repeat(length)).join(", ")
+    width = on_line.sum(((glyph, length)) => glyph.width * length) + 556 * (on_line.size - 1)
+    right = line.spot().x + line.number("font-size") * F64(width) / 1000.0
+    expect on_line.size == 1 or right <= 1260.0
+    listed += on_line.size
+  }
+
+  expect lines.size == lists.size + Int(listed < runs.size)
+  if listed < runs.size {
+    expect lists.size == 8 and lines[8].text.starts_with("and {runs.size - listed} more,")
+  }
+}
+
+test "names share a line only if they fit on the page, and all are listed or counted" {
+  set_time_limit(120s)
+  glyph = each(Glyph.all)
+  check_scattered(List.filled(60, (glyph, each(1, 2, 4, 8, 9, 14, 15, 16, 23, 40))))
+}
+
+test "and so with any mix of names" (first: (Glyph, RunLength), rest: List<(Glyph, RunLength)>) {
+  set_time_limit(120s)
+  check_scattered([first] + rest)
+}
