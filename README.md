@@ -123,6 +123,10 @@ and its families have 66, 38, 28 and 17 faults:
   With no clear space in reach, a label on a dot stays, and one on another label may cover dots
   instead. If that fails too, **it stays, and one label covers the other.** The report has every
   angle.
+- **The legend** lists scattered faults on eight lines at most, and counts the rest. Names share a
+  line only if it has at most 30 characters, with their commas and spaces. That allows 12 pixels for
+  each, which is more than a capital W takes. Wider characters, such as emoji or some Amharic
+  letters, can still run off the page, and so can one long name by itself.
 
 ## What's proved, and what's tested
 
@@ -187,6 +191,7 @@ Only tested:
   compass and legend. A script compares the plot with the report on 100,000 faults.
 - That a label that would hide a pole moves to clear space, if there's some nearby, and that no label
   covers another while it has room, on generated plots and with up to 200 families.
+- That names which share a line of the legend fit on the page, by the widths of Helvetica and Arial.
 - That `--out` never replaces a file that starts with a survey's header, under each of the headings.
   It does replace a survey that's in UTF-16, has CR line ends, or has a title above its header.
 

@@ -15,7 +15,10 @@ const indent = 44.0
 // What fits in the column. Past these, it refers to the report, which has everything.
 const max_tabled_families = 8
 const max_scattered_lines = 8
-const line_chars = 50
+
+// Fonts differ, so each character is given the font's size, 12 pixels, which is more than a W
+// takes. The column has 370.
+const line_chars = 30
 
 // `bottom` is the baseline of the last line so far.
 pub type Legend { pub readonly marks: Html = "", pub readonly bottom: F64 = 84.0 }
@@ -181,8 +184,9 @@ fn Legend.add_scattered(edit self, names: [Text]) {
 fn names_that_fit(names: [Text]) -> Int {
   var chars = 0
   for count, name in names {
-    chars += name.char_count() + ", ".size
+    chars += name.char_count()
     if chars > line_chars and count > 0 { return count }
+    chars += ", ".size
   }
 
   names.size

@@ -38,7 +38,7 @@ test "a diffuse family is said to be, and is left out of the angles" {
 test "scattered faults that don't fit are counted" {
   words = words_for(evenly_spread(200))
   expect words.contains("|None stands out.|")
-  expect words.contains(", f81|and 118 more, listed in the text report|")
+  expect words.contains(", f49|and 150 more, listed in the text report|")
 }
 
 test "a long table of angles refers to the report" {
@@ -47,6 +47,8 @@ test "a long table of angles refers to the report" {
 }
 
 expect names_that_fit(["a".repeat(80), "b"]) == 1
+expect names_that_fit(["ወ".repeat(14), "b".repeat(14), "c"]) == 2
+expect names_that_fit(["a".repeat(14), "b".repeat(15)]) == 1
 
 test "each angle is in its two families' row and column, and on the page" {
   analysis = analyze(crowded(), 10.0, 5)
