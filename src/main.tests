@@ -747,3 +747,51 @@ test "a heading or a note may run on over lines that are too short for a row" wi
     """
   check_report("", input, report)
 }
+
+test "identical faults with half a degree of dip agree with their average" with scenarios {
+  report = """
+    5 faults: 1 family, 0 scattered
+
+    F1: 5 faults, spread 0°, average strike 010°, dip 61° E
+      line 2: strike 010°, dip 61° E
+      line 3: strike 010°, dip 61° E
+      line 4: strike 010°, dip 61° E
+      line 5: strike 010°, dip 61° E
+      line 6: strike 010°, dip 61° E
+
+    """
+  check_report("", "strike,dip\n" + "10,60.5\n".repeat(5), report)
+}
+
+test "half a degree goes upward in a strike and in an angle, on the plot too" with scenarios {
+  input = "strike,dip\n" + "20.5,30\n".repeat(6) + "20.5,80.5\n".repeat(5)
+  report = """
+    11 faults: 2 families, 0 scattered
+
+    F1: 6 faults, spread 0°, average strike 021°, dip 30° ESE
+      line 2: strike 021°, dip 30° ESE
+      line 3: strike 021°, dip 30° ESE
+      line 4: strike 021°, dip 30° ESE
+      line 5: strike 021°, dip 30° ESE
+      line 6: strike 021°, dip 30° ESE
+      line 7: strike 021°, dip 30° ESE
+
+    F2: 5 faults, spread 0°, average strike 021°, dip 81° ESE
+      line 8: strike 021°, dip 81° ESE
+      line 9: strike 021°, dip 81° ESE
+      line 10: strike 021°, dip 81° ESE
+      line 11: strike 021°, dip 81° ESE
+      line 12: strike 021°, dip 81° ESE
+
+    Angles between average planes
+      F1 and F2: 51°
+
+    """
+  with_tool(() => {
+    expect run_command("--format text", input: input) == CommandResult { stdout: report }
+    svg = run_command("", input: input).stdout
+    for words in ["strike 021°, dip 30° ESE", "strike 021°, dip 81° ESE", "F1–F2 51°", "51°"] {
+      expect svg.contains(">{words}</text>")
+    }
+  })
+}
