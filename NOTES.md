@@ -25,6 +25,8 @@ None.
 14. Every line under my header that has as many cells as the header starts a fault of its own, or
     the run stops and names a line.
 15. No label on the net covers another while there's room within its reach.
+16. Faults that are all one plane, written to two decimals at most, show that same plane as their
+    average.
 
 ## Other rules
 The owner has made these decisions:
@@ -58,6 +60,8 @@ And these hold too:
 - A fault with no name is called by its line in the file. Names don't have to be unique.
 - Angles are shown in whole degrees, and strikes by the right-hand rule. A dip that rounds to 90°
   is "vertical", with a strike below 180°, and one that rounds to 0° is "horizontal".
+- A strike, dip, spread or angle that's shown is rounded to eight places first, and then an exact half
+  goes upward. A direction that's then halfway between two compass points takes the clockwise one.
 - A vertical fault's dot is on the rim opposite the dip direction that was written down, but that
   side changes no family. A vertical average's pole is on the rim with most of its family's dots.
 - Families are numbered from the largest. At equal sizes named ones come first, by the code points

@@ -175,6 +175,8 @@ Only tested:
   tables with stray quotes in the header and the rows.
 - That a row dips to the side that's written or is refused, against an exact model, under each
   heading. Both ends of a strike give the same plane, for every point and every tenth of a degree.
+- That faults of one plane show it as their average, and that an exact half is rounded upward,
+  against an exact model, at every tie.
 - That columns that aren't read change nothing, even if their names are repeated.
 - That the right families are found: planted ones, in noise and with the survey turned on its side,
   and on both sides of each limit in NOTES.md. A fault on one peak's slope is never another's.

@@ -63,8 +63,9 @@ test "each angle is in its two families' row and column, and on the page" {
   })
 
   expect read_off.size == 10
-  expect read_off.sorted()
-    == analysis.angles.map(it => "F{it.first + 1} F{it.second + 1} {it.degrees.round()}°")
+  expect read_off.sorted() == analysis.angles.map(
+    it => "F{it.first + 1} F{it.second + 1} {it.degrees.round_to(8).round()}°"
+  )
   expect texts.all(it => it.spot().y < drawn.elements[0].number("height"))
 }
 

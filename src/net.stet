@@ -1,7 +1,7 @@
 // The lower-hemisphere, equal-area (Schmidt) net. It's a disc of radius 1, with x east and y north.
 import math { pi }
 import vectors { Vec2, Vec3, vec3 }
-import ./sphere { Plane, Pole }
+import ./sphere { Plane, Pole, whole_degrees }
 
 pub data Curve { points: List<Vec2<F64>> }
 
@@ -38,7 +38,7 @@ fn great_circle(plane: Plane) -> Curve {
 
 // A plane as it's drawn. One that's horizontal, to the nearest degree, runs all around the rim.
 pub fn outline(plane: Plane) -> List<Curve> {
-  if plane.dip >= 0.5 { return [great_circle(plane)] }
+  if whole_degrees(plane.dip) > 0 { return [great_circle(plane)] }
   [0.0, 180.0].map(dip_direction => great_circle(Plane { dip_direction, dip: 0.0 }))
 }
 

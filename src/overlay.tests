@@ -109,7 +109,7 @@ fn check_planes(analysis: Analysis, drawn: Picture) {
     expect drawn.pole_at(middle_of(diamonds[at])).angle_to(average) < rounding
 
     // A plane that's called horizontal is drawn as one.
-    is_flat = average.angle_to(pole(0, 0)) < 0.5
+    is_flat = average.angle_to(pole(0, 0)).round_to(8) < 0.5
     normal = if is_flat { pole(0, 0) } else { average }
     points = planes[at].pieces().flat_map(piece => piece)
     for spot in points {
@@ -156,7 +156,7 @@ fn check_arcs(analysis: Analysis, drawn: Picture) {
       angle = averages[first].1.angle_to(averages[second].1)
       expect degrees_along(between[0], drawn).is_near(angle, 0.5)
 
-      words = "F{averages[first].0 + 1}–F{averages[second].0 + 1} {angle.round()}°"
+      words = "F{averages[first].0 + 1}–F{averages[second].0 + 1} {angle.round_to(8).round()}°"
       points = between[0].pieces().flat_map(piece => piece)
       expect labels.any(it => it.words == words and labels_line(it, points, drawn))
     }

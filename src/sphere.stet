@@ -15,6 +15,19 @@ pub fn bearing_of(point: Str) -> Azimuth? {
   22.5 * F64(try compass_points.find_where(it => it.equals_no_case_ascii(point)))
 }
 
+// The number of the nearest step to an angle that's shown, where a half goes upward. The angle is
+// rounded to eight places first, or the floats' errors would decide which way a half goes.
+fn nearest_step(angle: F64, step: F64) -> Int {
+  (angle.round_to(8) / step).round().to_int(0, 360) else panic("an angle is from 0 to 360")
+}
+
+pub fn whole_degrees(angle: F64) -> Int { nearest_step(angle, 1.0) }
+
+// Halfway between two points, it's the clockwise one.
+pub fn point_nearest(bearing: Azimuth) -> Str {
+  compass_points[nearest_step(bearing, 22.5) % compass_points.size]
+}
+
 pub data Plane { dip_direction: Azimuth, dip: Dip }
 
 // The line perpendicular to a plane. It's kept as a unit vector along its lower half.

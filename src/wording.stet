@@ -1,10 +1,10 @@
 // The words and numbers that the plot and the report share.
 import ./families { Grouping }
-import ./sphere { Plane, compass_points }
+import ./sphere { Plane, point_nearest, whole_degrees }
 
 pub fn family_name(position: Int) -> Text { "F{position + 1}" }
 
-pub fn degrees(angle: F64) -> Text { "{whole(angle)}°" }
+pub fn degrees(angle: F64) -> Text { "{whole_degrees(angle)}°" }
 
 pub fn summary(fault_count: Int, grouping: Grouping) -> Text {
   families = grouping.families.size.with_noun("family", "families")
@@ -13,17 +13,13 @@ pub fn summary(fault_count: Int, grouping: Grouping) -> Text {
 
 // Gives the strike by the right-hand rule, and the side that the plane dips to.
 pub fn orientation(plane: Plane) -> Text {
-  dip = whole(plane.dip)
-  strike = (whole(plane.dip_direction) - 90).floor_mod(360)
+  dip = whole_degrees(plane.dip)
+  strike = (whole_degrees(plane.dip_direction) - 90).floor_mod(360)
   if dip == 0 { return "horizontal" }
   if dip == 90 { return "strike {(strike % 180).zero_pad(3)}°, vertical" }
 
-  side = compass_points[whole(plane.dip_direction / 22.5) % compass_points.size]
+  side = point_nearest(plane.dip_direction)
   "strike {strike.zero_pad(3)}°, dip {dip}° {side}"
-}
-
-fn whole(angle: F64) -> Int {
-  angle.round().to_int(0, 360) else panic("an angle is from 0 to 360")
 }
 
 expect orientation(Plane { dip_direction: 102.4, dip: 59.6 }) == "strike 012°, dip 60° ESE"

@@ -1,6 +1,7 @@
 import ./average { Average }
 import ./net
 import ./samples { pole }
+import ./sphere { compass_points }
 
 // The model works in hundredths of a degree, so that it's exact.
 type StrikeHundredths = Int where 0 <= it <= 36_000
