@@ -75,3 +75,12 @@ test "a spread of 25 degrees has an average and any more has none, however it's 
   expect is_centered_on(cone(center.pole(), 25.0, corners, F64(turn)), center.pole())
   expect Average.of(cone(center.pole(), 25.000001, corners, F64(turn))).pole is none
 }
+
+// Errors that grew with the count would reach the eighth place, and turn a half downward, at some
+// millions of faults. That's too many to test, so this allows half a million far less.
+test "the average of a great many faults is as exact as that of a few" {
+  set_time_limit(120s)
+  plane = sphere.Plane { dip_direction: each(134.5, 222.5), dip: each(28.5, 44.5) }
+  average = Average.of(List.filled(500_000, plane.standard_pole()))
+  expect average.pole is some(found) and found.angle_to(plane.pole()) < 1e-11
+}
