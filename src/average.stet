@@ -46,11 +46,12 @@ data Tensor { x: Vec3<F64>, y: Vec3<F64>, z: Vec3<F64> }
 // Returns the main eigenvector of the orientation tensor. Adding up the vectors themselves would
 // let poles on opposite rims cancel, but the tensor is the same for a vector and its opposite.
 fn best_fit(poles: [Pole]) -> Pole {
-  var tensor = Tensor { x: Vec3.zero(), y: Vec3.zero(), z: Vec3.zero() }
-  for pole in poles {
-    tensor.x += pole.unit.scale(pole.unit.x)
-    tensor.y += pole.unit.scale(pole.unit.y)
-    tensor.z += pole.unit.scale(pole.unit.z)
+  // It's added up in batches, since the errors of one long sum would reach the eighth place.
+  var tensor = Tensor.zero()
+  for batch in poles.chunks(4096) {
+    var sum = Tensor.zero()
+    for pole in batch { sum.add(Tensor.of(pole.unit)) }
+    tensor.add(sum)
   }
 
   // In a high power of the tensor, every row lies along the main eigenvector. Unlike iterating on
@@ -58,6 +59,18 @@ fn best_fit(poles: [Pole]) -> Pole {
   for _ in 0..40 { tensor = tensor.squared() }
   rows = [tensor.x, tensor.y, tensor.z]
   Pole.along(rows.max_by(row => row.length()) else panic("there are three rows"))
+}
+
+fn Tensor.zero() -> Tensor { Tensor { x: Vec3.zero(), y: Vec3.zero(), z: Vec3.zero() } }
+
+fn Tensor.of(unit: Vec3<F64>) -> Tensor {
+  Tensor { x: unit.scale(unit.x), y: unit.scale(unit.y), z: unit.scale(unit.z) }
+}
+
+fn Tensor.add(edit self, other: Tensor) {
+  @x += other.x
+  @y += other.y
+  @z += other.z
 }
 
 // The result is divided by the square of the trace, so that it can't overflow or vanish.
