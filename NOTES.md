@@ -46,6 +46,10 @@ The owner has made these decisions:
   warning about small radii.
 - A spread of over 25°, before it's rounded to whole degrees, is too diffuse. So a family shown with
   25° may have a plane or not.
+- A strike, dip, spread or angle that's shown is rounded to eight places, and then an exact half
+  goes upward. A direction that's then halfway between two compass points takes the clockwise one.
+- Only its number of cells tells a row inside quotes from a line of a note. So for rules 1 and 7,
+  one that's short of cells isn't a row.
 - A title or a name that's too long for the page is cut off at its edge.
 
 And these hold too:
@@ -55,13 +59,11 @@ And these hold too:
   A dip direction's cell that has only spaces is empty.
 - Cells may be separated by commas, semicolons, tabs or bars, and the header decides which. A number
   has a decimal point, never a comma, and may end in `°`. A survey with no rows is refused.
-- A row that runs over a full line is named by its first line, even if a quote further down is
-  misplaced too. Any other misplaced quote is named by its own line.
+- A row that runs over a line with enough cells is named by its first line, even if a quote further
+  down is misplaced too. Any other misplaced quote is named by its own line.
 - A fault with no name is called by its line in the file. Names don't have to be unique.
 - Angles are shown in whole degrees, and strikes by the right-hand rule. A dip that rounds to 90°
   is "vertical", with a strike below 180°, and one that rounds to 0° is "horizontal".
-- A strike, dip, spread or angle that's shown is rounded to eight places first, and then an exact half
-  goes upward. A direction that's then halfway between two compass points takes the clockwise one.
 - A vertical fault's dot is on the rim opposite the dip direction that was written down, but that
   side changes no family. A vertical average's pole is on the rim with most of its family's dots.
 - Families are numbered from the largest. At equal sizes named ones come first, by the code points
@@ -83,8 +85,8 @@ And these hold too:
 - The net has arcs between the four largest families with average planes. The legend has the
   angles between eight, and eight lines of scattered faults, and says when the report has more.
 - A label that moves goes along its own arc or plane if it can. Clear space is inside the rim, and
-  2 pixels from every dot, diamond and other label. A family's label also keeps off the other planes,
-  unless that would leave it on a label.
+  2 pixels from every dot, diamond and other label. A family's label also keeps off the other
+  planes, unless that would leave it on a label.
 - Of two labels that overlap, one that has clear space moves before one that would cover dots.
   Otherwise an angle's label moves before a plane's, and a plane's before a pole's. The compass's
   words and the diamonds count as labels that never move.

@@ -56,7 +56,7 @@ the survey is refused,** with the line where that row or header starts. The rule
 
 It exits with 1 for a mistake in the survey, 2 for a wrong option or a file that can't be read, and
 3 if the output can't be written or would replace a survey. A plot of a million faults takes
-10 to 25 s on four cores.
+10 to 25 s on four cores, or about 40 s with 200 families.
 
 ## Naming your own sets
 
@@ -191,8 +191,8 @@ Only tested:
 - That the plot and the report show what the analysis found. Tests read the SVG back, and check the
   shading against its key, each arc against its two poles, and the dots, planes, cones, grid,
   compass and legend. A script compares the plot with the report on 100,000 faults.
-- That a label that would hide a pole moves to clear space, if there's some nearby, and that no label
-  covers another while it has room, on generated plots and with up to 200 families.
+- That a label that would hide a pole moves to clear space, if there's some nearby, and that no
+  label covers another while it has room, on generated plots and with up to 200 families.
 - That names which share a line of the legend fit on the page, by the widths of Helvetica and Arial.
 - That `--out` never replaces a file that starts with a survey's header, under each of the headings.
   It does replace a survey that's in UTF-16, has CR line ends, or has a title above its header.

@@ -79,10 +79,9 @@ fn columns_in(header: csv.Reader) -> Columns {
 // Refuses a row that isn't as wide as the header, without reading the rest of a wider one.
 fn next_row(edit rows: csv.Reader, text: Str, separator: csv.Separator, columns: Columns) -> Bool {
   rows.max_cells = columns.count
-  has_row = read_row(edit rows, text, separator, columns.count) catch csv.ParseError {
-    line,
-    kind: :too_many_cells,
-  } {
+  has_row = {
+    read_row(edit rows, text, separator, columns.count)
+  } catch csv.ParseError { line, kind: :too_many_cells } {
     fail csv.ParseError { line, kind: :wrong_cell_count }
   }
 
