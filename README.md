@@ -114,7 +114,8 @@ and its families have 66, 38, 28 and 17 faults:
 - **A found family** is the patch around a prominent peak of the density. Poles in no family are
   scattered. Two clusters can merge if they're less than about two radii apart and have few faults,
   and a large one can hide a small one on its flank. A smaller `--radius` separates them, but at 10°
-  or less chance alone often makes a small family.
+  or less chance alone often makes a small family. Random directions get a false family about 1 time
+  in 20 at 20°, 1 in 5 at 10°, and 1 in 2 at 5° with 300 faults or more.
 - **The average plane** comes from the main eigenvector of the family's orientation tensor. The
   *spread* is the root mean square of the poles' angles to it. Over 25°, there's no average plane.
 - **The angle** between two planes is the acute one.
@@ -180,7 +181,6 @@ Only tested:
 - That columns that aren't read change nothing, even if their names are repeated.
 - That the right families are found: planted ones, in noise and with the survey turned on its side,
   and on both sides of each limit in NOTES.md. A fault on one peak's slope is never another's.
-  NOTES.md says how often random directions give a false family.
 - That opposite directions are one pole. On generated surveys and options, steep faults on opposite
   rims make one vertical family, and reading vertical faults from the other side changes no family.
   A vertical set is the same from either side too.
