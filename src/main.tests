@@ -699,6 +699,9 @@ test "the rift's four near misses are gathered, in the report and on the plot" w
   })
 }
 
+const row_in_quotes =
+  "a quote here runs on over a line with enough cells for a row, as ditto marks do"
+
 test "quotes that run over a row are refused, with the line where they start" with scenarios {
   (input, line) = each(
     (
@@ -727,9 +730,8 @@ test "quotes that run over a row are refused, with the line where they start" wi
     ("strike,dip,site\n12,61,\"\n100,30W,\"\n", 2),
     ("strike,dip,note\n100,30,dry\n10,60,\"scarp\nwet, loose, red\"\n", 3),
   )
-  reason = "a quote here runs on over a line with enough cells for a row, as ditto marks do"
   with_tool(() => {
-    expect run_command("--format text", input: input) == refusal(1, "line {line}: {reason}")
+    expect run_command("--format text", input: input) == refusal(1, "line {line}: {row_in_quotes}")
   })
 }
 
@@ -793,5 +795,124 @@ test "half a degree goes upward in a strike and in an angle, on the plot too" wi
     for words in ["strike 021°, dip 30° ESE", "strike 021°, dip 81° ESE", "F1–F2 51°", "51°"] {
       expect svg.contains(">{words}</text>")
     }
+  })
+}
+
+test "a spreadsheet's export is reported, with a repeated name and a missing one" with scenarios {
+  export = "Name;Strike;Dip\r\nD1;010°;86°\r\nD2;190°;86°\r\nD2;10;88\r\n\r\n;190;88\r\n"
+    + "D5;190;90\r\nsill;100;30\r\n"
+  report = """
+    6 faults: 1 family, 1 scattered
+
+    F1: 5 faults, spread 3°, average strike 010°, vertical
+      D1: strike 010°, dip 86° E
+      D2: strike 190°, dip 86° W
+      D2: strike 010°, dip 88° E
+      line 6: strike 190°, dip 88° W
+      D5: strike 010°, vertical
+
+    Scattered
+      sill: strike 100°, dip 30° S
+
+    """
+  with_tool(() => {
+    write_file("dikes.csv", export)
+    expect run_command("dikes.csv --format text") == CommandResult { stdout: report }
+  })
+}
+
+test "a small radius parts two families that are 14 degrees apart" with scenarios {
+  input = "strike,dip\n" + "10,50\n".repeat(6) + "10,64\n".repeat(5)
+  report = """
+    11 faults: 2 families, 0 scattered
+
+    F1: 6 faults, spread 0°, average strike 010°, dip 50° E
+      line 2: strike 010°, dip 50° E
+      line 3: strike 010°, dip 50° E
+      line 4: strike 010°, dip 50° E
+      line 5: strike 010°, dip 50° E
+      line 6: strike 010°, dip 50° E
+      line 7: strike 010°, dip 50° E
+
+    F2: 5 faults, spread 0°, average strike 010°, dip 64° E
+      line 8: strike 010°, dip 64° E
+      line 9: strike 010°, dip 64° E
+      line 10: strike 010°, dip 64° E
+      line 11: strike 010°, dip 64° E
+      line 12: strike 010°, dip 64° E
+
+    Angles between average planes
+      F1 and F2: 14°
+
+    """
+  check_report("--radius 7.5", input, report)
+}
+
+test "a fault that a cone bars from a near family is gathered by a farther one" with scenarios {
+  input =
+    "strike,dip\n10,18\n10,19\n10,20\n10,21\n10,22\n10,78\n10,79\n10,80\n10,81\n10,82\n" + "10,59\n"
+  report = """
+    11 faults: 2 families, 0 scattered
+
+    F1: 6 faults, spread 15°, average strike 010°, dip 25° E
+      line 2: strike 010°, dip 18° E
+      line 3: strike 010°, dip 19° E
+      line 4: strike 010°, dip 20° E
+      line 5: strike 010°, dip 21° E
+      line 6: strike 010°, dip 22° E
+      line 12: strike 010°, dip 59° E (gathered)
+
+    F2 (steep): 5 faults, spread 1°, average strike 010°, dip 80° E
+      line 7: strike 010°, dip 78° E
+      line 8: strike 010°, dip 79° E
+      line 9: strike 010°, dip 80° E
+      line 10: strike 010°, dip 81° E
+      line 11: strike 010°, dip 82° E
+
+    Angles between average planes
+      F1 and F2: 55°
+
+    """
+  check_report("--set steep:10/80 --gather 45", input, report)
+}
+
+test "a half goes upward into the next compass point, north, and vertical" with scenarios {
+  report = """
+    5 faults: 0 families, 5 scattered
+
+    Scattered
+      line 2: strike 011°, dip 60° ESE
+      line 3: strike 011°, dip 60° E
+      line 4: strike 000°, dip 1° E
+      line 5: strike 020°, vertical
+      line 6: horizontal
+
+    """
+  check_report("", "strike,dip\n11.25,60\n11.24,60\n359.5,0.5\n200,89.5\n200,0.49\n", report)
+}
+
+test "--out doesn't replace a survey with bars between its cells" with scenarios {
+  with_tool(() => {
+    write_file("old.csv", "Dip Azimuth|Dip\n100|60\n")
+    expect run_command("--out old.csv", input: "strike,dip\n10,60\n")
+      == refusal(3, "--out would overwrite the measurements")
+    expect read_file("old.csv") == "Dip Azimuth|Dip\n100|60\n"
+  })
+}
+
+test "a wrong --set is named before a mistake in the survey" with scenarios {
+  with_tool(() => {
+    expect run_command("--format text --set a:10/91", input: "strike,dip\n361,60\n")
+      == refusal(2, `--set "a:10/91": the dip has to be a number from 0 to 90`)
+  })
+}
+
+test "a broken note is named by its first line only if it hides a row" with scenarios {
+  start = "strike,dip,note\n10,60,dry\n12,61,\"scarp\n"
+  with_tool(() => {
+    expect run_command("--format text", input: start + "14,62,wet\n3\" throw\n")
+      == refusal(1, "line 3: {row_in_quotes}")
+    expect run_command("--format text", input: start + "wet\n3\" throw\n")
+      == refusal(1, "line 5: there's text after a cell's closing quote")
   })
 }
