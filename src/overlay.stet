@@ -16,13 +16,19 @@ const max_joined_families = 4
 pub data Overlay { lines: Html = "", marks: Html = "" }
 
 // The labels may still move, so they aren't drawn yet.
-data Draft { lines: Html = "", labels: List<Label> = [] }
+data Draft { dots: List<Vec2<F64>>, lines: Html = "", labels: List<Label> = [] }
 
 pub fn draw(analysis: Analysis) -> Overlay {
+  var draft = Draft.of(analysis)
+  labels.uncover(edit draft.labels, draft.dots, canvas.dot_radius(draft.dots.size))
+  Overlay { lines: draft.lines, marks: draft.marks() }
+}
+
+fn Draft.of(analysis: Analysis) -> Draft {
   averages =
     analysis.averages().map(((family, pole)) => (family, among_dots(analysis, family, pole)))
   dots = analysis.faults.map(fault => on_page(net.place(fault.plane.pole())))
-  var draft = Draft {}
+  var draft = Draft { dots }
   var layout = Layout { dots, labels: averages.map(((_, pole)) => on_page(net.place(pole))) }
 
   // A label could hide the whole of a narrow cone, so it avoids their edges as it does dots.
@@ -46,8 +52,7 @@ pub fn draw(analysis: Analysis) -> Overlay {
   layout.dots.extend(planes)
   for (family, pole) in averages { draft.add_pole(edit layout, family, pole, planes) }
 
-  labels.uncover(edit draft.labels, dots, canvas.dot_radius(dots.size))
-  Overlay { lines: draft.lines, marks: draft.marks() }
+  draft
 }
 
 fn points_on_planes(averages: [(Int, Pole)]) -> List<Vec2<F64>> {

@@ -75,30 +75,54 @@ fn is_on(points: [Vec2<F64>], spot: Vec2<F64>) -> Bool {
   points.any(it => (it - spot).length() < 0.3)
 }
 
-// A tag is on its line, or else it's near a spot on the line where it hid a dot, and is now clear
-// of dots. Or it has moved off another tag, and is now clear of those.
-fn labels_line(label: Tag, points: [Vec2<F64>], drawn: Picture) -> Bool {
-  if is_on(points, label.spot) { return true }
-  dots = drawn.dots()
-  near =
-    points.filter(spot => (spot - label.spot).length() < 89.0).map(spot => Tag { ..label, spot })
-  if not dots.any(dot => label.touches(dot))
-      and near.any(was => dots.any(dot => was.touches(dot))) {
-    return true
-  }
+fn tags_on_net(drawn: Picture) -> List<Tag> { drawn.tags().filter(it => drawn.is_on_net(it.spot)) }
 
-  // The other tag may have moved too.
-  others = drawn.tags().filter(it => it != label) + fixed_marks(drawn)
-  others.all(it => it.gap_to(label) > 0.0)
-    and near.any(was => others.any(it => it.gap_to(was) < 89.0))
+// The tags on the net, put back where they were before any moved. The picture can't show that, so
+// the code is asked, but isn't trusted: `check_planes` and `check_arcs` hold these places to the
+// lines that are drawn, and `check_moves` holds the drawn tags to these places.
+fn tags_as_placed(analysis: Analysis, drawn: Picture) -> List<Tag> {
+  spots = Draft.of(analysis).labels.map(label => label.spot)
+  tags = tags_on_net(drawn)
+  expect tags.size == spots.size
+  List.filled_by(tags.size, at => Tag { ..tags[at], spot: spots[at] })
 }
 
+// A tag is drawn where it was placed, unless it had something to move off. Then it's nearby and off
+// every other tag, and it's on a dot only if it had to leave a tag.
+fn check_moves(analysis: Analysis, placed: [Tag], drawn: Picture) {
+  tags = tags_on_net(drawn)
+  fixed = fixed_marks(drawn)
+  dots = drawn.dots()
+  homes = homes_of(placed, analysis, drawn)
+  for at, label in tags {
+    if (label.spot - placed[at].spot).length() < 0.1 { continue }
+    expect (label.spot - homes[at]).length() < 89.0
+    expect (all_but(at, tags) + fixed).all(it => it.gap_to(label) > 0.0)
+
+    // Borders meet at a gap of 0.8 pixels, and the picture is rounded to a tenth.
+    if (all_but(at, placed) + fixed).any(it => it.gap_to(placed[at]) < 0.9) { continue }
+    expect dots.any(dot => placed[at].touches(dot))
+    expect not dots.any(dot => label.touches(dot))
+  }
+}
+
+// The middle of each tag's reach: the average pole that it names, or else its own spot.
+fn homes_of(tags: [Tag], analysis: Analysis, drawn: Picture) -> List<Vec2<F64>> {
+  poles = diamonds_in(drawn).map(it => middle_of(it))
+  names = analysis.averages().map(((family, _)) => "F{family + 1}")
+  tags.map(it => {
+    if it.fill == "white" and names.find(it.words) is some(named) { poles[named] } else { it.spot }
+  })
+}
+
+fn all_but(at: Int, tags: [Tag]) -> List<Tag> { tags[..at] + tags[at + 1..] }
+
 // Each average plane is drawn whole, and it and its pole have their family's color and name.
-fn check_planes(analysis: Analysis, drawn: Picture) {
+fn check_planes(analysis: Analysis, placed: [Tag], drawn: Picture) {
   averages = analysis.averages()
   planes = drawn.elements.filter(it => it.has("class", "plane"))
   diamonds = diamonds_in(drawn)
-  tags = drawn.tags().filter(it => drawn.is_on_net(it.spot) and not it.words.ends_with("°"))
+  tags = tags_on_net(drawn).filter(it => not it.words.ends_with("°"))
   expect planes.size == averages.size and diamonds.size == averages.size
   expect tags.size == 2 * averages.size
 
@@ -118,9 +142,9 @@ fn check_planes(analysis: Analysis, drawn: Picture) {
 
     expect degrees_along(planes[at], drawn).is_near(if is_flat { 360.0 } else { 180.0 }, 0.5)
 
-    [on_plane] = tags.filter(it => it.words == name and it.fill == color) else panic("one tag")
+    [on_plane] = placed.filter(it => it.words == name and it.fill == color) else panic("one tag")
     [by_pole] = tags.filter(it => it.words == name and it.ink == color) else panic("one tag")
-    expect labels_line(on_plane, points, drawn)
+    expect is_on(points, on_plane.spot)
     expect (by_pole.spot - middle_of(diamonds[at])).length() < 89.0
   }
 }
@@ -139,7 +163,7 @@ fn degrees_along(path: Element, drawn: Picture) -> F64 {
 
 // Each pair of the first four poles is joined the short way, by an arc that's labeled with its
 // angle.
-fn check_arcs(analysis: Analysis, drawn: Picture) {
+fn check_arcs(analysis: Analysis, placed: [Tag], drawn: Picture) {
   averages = analysis.averages()
   ends = diamonds_in(drawn).map(it => middle_of(it))
   arcs = drawn.elements.filter(it => it.has("stroke-dasharray", "5 4") and it.has("fill", "none"))
@@ -158,7 +182,7 @@ fn check_arcs(analysis: Analysis, drawn: Picture) {
 
       words = "F{averages[first].0 + 1}–F{averages[second].0 + 1} {angle.round_to(8).round()}°"
       points = between[0].pieces().flat_map(piece => piece)
-      expect labels.any(it => it.words == words and labels_line(it, points, drawn))
+      expect placed.any(it => it.words == words and is_on(points, it.spot))
     }
   }
 }
@@ -191,33 +215,29 @@ fn has_room(label: Tag, home: Vec2<F64>, others: [Tag], drawn: Picture) -> Bool 
 // No label overlaps another, a diamond or the compass while it has room to move. Returns how many
 // overlap for want of it.
 fn check_labels(analysis: Analysis, drawn: Picture) -> Int {
-  tags = drawn.tags().filter(it => drawn.is_on_net(it.spot))
-  poles = diamonds_in(drawn).map(it => middle_of(it))
+  tags = tags_on_net(drawn)
   fixed = fixed_marks(drawn)
-  names = analysis.averages().map(((family, _)) => "F{family + 1}")
+  homes = homes_of(tags, analysis, drawn)
 
   var stuck = 0
   for at, label in tags {
-    others = tags[..at] + tags[at + 1..] + fixed
+    others = all_but(at, tags) + fixed
     if others.all(it => it.gap_to(label) >= 0.0) { continue }
-    home = if label.fill == "white" and names.find(label.words) is some(named) {
-      poles[named]
-    } else {
-      label.spot
-    }
-
-    expect not has_room(label, home, others, drawn)
+    expect not has_room(label, homes[at], others, drawn)
     stuck += 1
   }
 
   stuck
 }
 
-fn check_overlay(analysis: Analysis) {
+fn check_overlay(analysis: Analysis, all_have_room: Bool = false) {
   drawn = Picture.of(plot.draw(analysis, "Test"))
-  check_planes(analysis, drawn)
-  check_arcs(analysis, drawn)
-  _ = check_labels(analysis, drawn)
+  placed = tags_as_placed(analysis, drawn)
+  check_planes(analysis, placed, drawn)
+  check_arcs(analysis, placed, drawn)
+  check_moves(analysis, placed, drawn)
+  stuck = check_labels(analysis, drawn)
+  if all_have_room { expect stuck == 0 }
 }
 
 test "planes and arcs belong to the right families when a diffuse one comes first" {
@@ -279,14 +299,14 @@ test "no label covers another where four families strike near north" (seed: u16)
   var rng = random.new(seed)
   poles = List.filled_by(4, _ => pole(rng.between(85, 96) + 180 * rng.below(2), rng.below(91)))
   analysis = analyze(faults_of(five_of_each(poles)), 10.0, 5)
-  expect check_labels(analysis, Picture.of(plot.draw(analysis, "Test"))) == 0
+  check_overlay(analysis, all_have_room: true)
 }
 
 test "nor where there are dots everywhere" {
   poles = [pole(90, 10), pole(90, 45), pole(90, 80)].flat_map(it => List.filled(300, it))
   analysis = analyze(faults_of(poles + evenly_spread(2000)), 20.0, 5)
   expect analysis.angles.size == 3
-  expect check_labels(analysis, Picture.of(plot.draw(analysis, "Test"))) == 0
+  check_overlay(analysis, all_have_room: true)
 }
 
 test "nor on a net that's full of planes, while there's room" {
@@ -294,14 +314,14 @@ test "nor on a net that's full of planes, while there's room" {
   count = each(40, 120, 200)
   analysis = analyze(faults_of(five_of_each(evenly_spread(count))), 5.0, 5)
   expect analysis.averages().size >= count * 3 / 4
-  _ = check_labels(analysis, Picture.of(plot.draw(analysis, "Test")))
+  check_overlay(analysis)
 }
 
 test "no label covers the compass, all around the rim" {
   for direction in 0..180 by 10 {
     analysis =
       analyze(faults_of(five_of_each([pole(direction, 90), pole(direction + 60, 90)])), 20.0, 5)
-    expect check_labels(analysis, Picture.of(plot.draw(analysis, "Test"))) == 0
+    check_overlay(analysis, all_have_room: true)
   }
 }
 
@@ -309,5 +329,5 @@ test "no diamond covers an angle's label, where the arc is short and there are d
   poles = [pole(90, 30), pole(90, 42)].flat_map(it => List.filled(300, it))
   analysis = analyze(faults_of(poles + evenly_spread(2000)), 7.0, 5)
   expect analysis.angles.size == 1
-  expect check_labels(analysis, Picture.of(plot.draw(analysis, "Test"))) == 0
+  check_overlay(analysis, all_have_room: true)
 }
