@@ -19,11 +19,6 @@ pub fn family_color(position: Int) -> Str { family_colors[position % family_colo
 
 pub fn on_page(point: Vec2<F64>) -> Vec2<F64> { center + vec2(point.x, -point.y).scale(radius) }
 
-// The middle of the compass's words for a bearing.
-pub fn compass_spot(bearing: Int) -> Vec2<F64> {
-  on_page(vec2(F64(bearing).to_radians().sin(), F64(bearing).to_radians().cos()).scale(1.075))
-}
-
 // Dots shrink in a large survey, or they would hide the shading.
 pub fn dot_radius(fault_count: Size) -> F64 {
   (48.0 / F64(fault_count).sqrt()).clamp(0.1, 4.0).round_to(2)

@@ -1,6 +1,7 @@
 // Finds room on the page for labels.
 import vectors { Vec2, vec2 }
-import ./canvas { center, compass_spot, radius }
+import ./compass
+import ./marks { Outline, diamond_outline, tag_border, tag_outline }
 
 // The distances, in pixels, beyond which more room doesn't help.
 const room_from_labels = 32.0
@@ -41,18 +42,9 @@ pub data Label {
   pole: Vec2<F64>? = none,       // the average pole that it names
 }
 
-pub fn width_of(words: Str) -> F64 { 12.0 + 7.0 * F64(words.char_count()) }
-
-pub const half_height = 9.5
-
 // In pixels: how far a label may move, and the space that it leaves around itself if it does.
 const reach = 88
 const margin = 2.0
-
-const diamond_radius = 11.0
-
-// Labels that are nearer than this overlap by their borders.
-const border = 0.8
 
 // Moves each label that covers a dot or another label to clear space nearby, if there is any. One
 // that's still on a label may then cover dots instead. This comes after they have all been placed,
@@ -81,7 +73,10 @@ fn separate(
   var has_moved = false
   for at in 0..labels.size {
     outline = labels[at].outline()
-    if outlines_around(at, labels).all(other => outline.gap_between(other) >= border) { continue }
+    if outlines_around(at, labels).all(other => outline.gap_between(other) >= tag_border) {
+      continue
+    }
+
     labels[at].spot = new_spot(at, labels, dots, dot_radius, may_cover_dots) else continue
     has_moved = true
   }
@@ -132,16 +127,7 @@ fn free_places(at: Int, labels: [Label]) -> List<Outline> {
 fn outlines_around(at: Int, labels: [Label]) -> List<Outline> {
   var outlines = labels.map(label => label.outline())
   _ = outlines.swap_remove(at)
-  for pole in labels.filter_map(label => label.pole) {
-    outlines.push(Outline { middle: pole, half_length: 0.0, half_height: diamond_radius })
-  }
-
-  for bearing in 0..360 by 30 {
-    half_length = if bearing % 90 == 0 { 0.0 } else { 6.0 }  // a letter, or a number of degrees
-    outlines.push(Outline { middle: compass_spot(bearing), half_length, half_height: 7.0 })
-  }
-
-  outlines
+  outlines + labels.filter_map(label => diamond_outline(try label.pole)) + compass.outlines()
 }
 
 // The spots that are within reach, nearest first.
@@ -160,28 +146,7 @@ fn grid_around(home: Vec2<F64>) -> List<Vec2<F64>> {
   spots
 }
 
-// A box is all that's within `half_height` of a level line, `half_length` each way.
-data Outline { middle: Vec2<F64>, half_length: F64, half_height: F64 }
-
-fn Label.outline(self) -> Outline {
-  Outline { middle: @spot, half_length: width_of(@words) / 2.0 - half_height, half_height }
-}
+fn Label.outline(self) -> Outline { tag_outline(@spot, @words) }
 
 // The label at the middle of its reach.
 fn Label.home(self) -> Outline { Outline { ..@outline(), middle: @pole else @spot } }
-
-// It's negative for a point inside.
-fn Outline.gap_to(self, point: Vec2<F64>) -> F64 {
-  past_end = max((point.x - @middle.x).abs() - @half_length, 0.0)
-  vec2(past_end, point.y - @middle.y).length() - @half_height
-}
-
-fn Outline.gap_between(self, other: Outline) -> F64 {
-  both = Outline { ..self, half_length: @half_length + other.half_length }
-  both.gap_to(other.middle) - other.half_height
-}
-
-fn Outline.is_inside_rim(self) -> Bool {
-  offset = @middle - center
-  vec2(offset.x.abs() + @half_length, offset.y).length() + @half_height <= radius
-}

@@ -1,3 +1,5 @@
+import ./canvas { center, radius }
+
 test "labels take the first free spot, then one on a dot, before they cover each other" {
   spots = [vec2(0.0, 0.0), vec2(100.0, 0.0), vec2(200.0, 0.0)]
   var layout = Layout { dots: [spots[0]], labels: [] }

@@ -5,7 +5,7 @@ import ./analysis { Analysis, SmallSet }
 import ./canvas { Style, faint_ink, family_color, ink, paper, text_at }
 import ./cones
 import ./families { Grouping }
-import ./overlay { diamond, tag }
+import ./marks { diamond, tag }
 import ./shading
 import ./wording { degrees, family_name, orientation }
 

@@ -3,8 +3,9 @@ import markup
 import math { tau }
 import vectors { Vec2, vec2 }
 import ./analysis { Analysis, Angle }
-import ./canvas { center, family_color, ink, on_page, path_data, pixels, radius, text_at }
-import ./labels { Label, Layout, half_height }
+import ./canvas { center, family_color, ink, on_page, path_data, radius }
+import ./labels { Label, Layout }
+import ./marks { diamond, tag }
 import ./net { Curve }
 import ./sphere { Pole }
 import ./wording { degrees, family_name }
@@ -132,22 +133,4 @@ fn spots_around(spot: Vec2<F64>) -> List<Vec2<F64>> {
   }
 
   spots.filter(near => (near - center).length() < radius - 20.0)
-}
-
-pub fn diamond(spot: Vec2<F64>, color: Str) -> Html {
-  """
-    <path d="M{pixels(spot.x)} {pixels(spot.y - 9.0)}l9 9l-9 9l-9 -9z" fill="white" stroke="{color}"
-      stroke-width="3"/>
-
-    """
-}
-
-pub fn tag(spot: Vec2<F64>, words: Str, fill: Str, color: Str) -> Html {
-  width = labels.width_of(words)
-  top = spot.y - half_height
-  """
-    <rect x="{pixels(spot.x - width / 2.0)}" y="{pixels(top)}" width="{width}" height="19"
-      rx="9.5" fill="{fill}" stroke="{color}" stroke-width="0.8"/>
-    {text_at(spot + vec2(0.0, 4.3), :tag, words, color)}
-    """
 }

@@ -5,6 +5,7 @@ import ./analysis { Analysis }
 import ./canvas {
   center, faint_ink, family_color, ink, on_page, paper, path_data, pixels, radius, text_at,
 }
+import ./compass
 import ./cones
 import ./contours { Samples }
 import ./legend
@@ -33,7 +34,7 @@ pub fn draw(analysis: Analysis, title: Str) -> Text {
     {text_at(vec2(40.0, 78.0), :body, subtitle, faint_ink)}
     {shading.draw(samples, levels)}
     {grid()}
-    {compass()}
+    {compass.draw()}
     {cones.draw(analysis)}{planes.lines}
     {poles(analysis)}
     {planes.marks}
@@ -51,24 +52,6 @@ fn grid() -> Html {
     <circle id="rim" cx="{center.x}" cy="{center.y}" r="{radius}"
       fill="none" stroke="{ink}" stroke-width="1.6"/>
     """
-}
-
-fn compass() -> Html {
-  var ticks = List<net.Curve>(), labels = List<Html>()
-  for bearing in 0..360 by 10 {
-    toward = vec2(F64(bearing).to_radians().sin(), F64(bearing).to_radians().cos())
-    is_labeled = bearing % 30 == 0
-    ticks.push(net.Curve { points: [toward, toward.scale(if is_labeled { 1.028 } else { 1.015 })] })
-
-    spot = canvas.compass_spot(bearing) + vec2(0.0, 5.0)
-    if bearing % 90 == 0 {
-      labels.push(text_at(spot, :centered_heading, ["N", "E", "S", "W"][bearing / 90]))
-    } else if is_labeled {
-      labels.push(text_at(spot, :centered_note, "{bearing.zero_pad(3)}°", faint_ink))
-    }
-  }
-
-  "<path d='{path_data(ticks)}' stroke='{ink}'/>\n{labels}"
 }
 
 // A family's poles are filled with its color, and scattered ones are hollow.
