@@ -1,23 +1,34 @@
-import ./canvas { center, radius }
+// It's 26 pixels wide and 19 high.
+fn small_label(choices: [Vec2<F64>]) -> Label {
+  Label { words: "F1", fill: "white", color: "black", choices }
+}
+
+fn with_dots(dots: [Vec2<F64>]) -> Backdrop { Backdrop { dots, dot_radius: 4.0, cone_edges: [] } }
 
 test "labels take the first free spot, then one on a dot, before they cover each other" {
   spots = [vec2(0.0, 0.0), vec2(100.0, 0.0), vec2(200.0, 0.0)]
-  var layout = Layout { dots: [spots[0]], labels: [] }
-  expect layout.place(spots) == spots[1]
-  expect layout.place(spots) == spots[2]
-  expect layout.place(spots) == spots[0]
+  expect place(List.filled(3, small_label(spots)), with_dots([spots[0]]))
+    == [spots[1], spots[2], spots[0]]
 }
 
-// It's 26 pixels wide and 19 high.
-fn label_at(spot: Vec2<F64>) -> Label {
-  Label { words: "F1", fill: "white", color: "black", spot, choices: [] }
+// A small label, as the first pass left it.
+data Placed {
+  spot: Vec2<F64>,
+  choices: List<Vec2<F64>> = [],
+  avoids: List<Vec2<F64>> = [],
+  pole: Vec2<F64>? = none,
 }
 
-// Where the first label ends up, from the center of the net.
-fn uncovered(take labels: List<Label>, dots: [Vec2<F64>]) -> Vec2<F64> {
-  uncover(edit labels, dots, 4.0)
-  labels[0].spot - center
+fn label_at(spot: Vec2<F64>) -> Placed { Placed { spot } }
+
+// Where all the labels end up, from the center of the net.
+fn separated(placed: [Placed], dots: [Vec2<F64>]) -> List<Vec2<F64>> {
+  labels = placed.map(it => Label { ..small_label(it.choices), avoids: it.avoids, pole: it.pole })
+  uncover(labels, placed.map(it => it.spot), with_dots(dots)).map(spot => spot - center)
 }
+
+// Where the first label ends up.
+fn uncovered(placed: [Placed], dots: [Vec2<F64>]) -> Vec2<F64> { separated(placed, dots)[0] }
 
 test "a label by itself moves only if it covers part of a dot, and no farther than it needs to" {
   expect uncovered([label_at(center)], [center + vec2(17.1, 0.0)]) == vec2(0.0, 0.0)
@@ -28,16 +39,16 @@ test "a label by itself moves only if it covers part of a dot, and no farther th
 test "a label stays on its own line, if there's room nearby" {
   far = center + vec2(100.0, 0.0)
   near = center + vec2(40.0, 0.0)
-  expect uncovered([Label { ..label_at(center), choices: [far, near] }], [center]) == near - center
-  expect uncovered([Label { ..label_at(center), choices: [far] }], [center]) == vec2(0.0, -16.0)
+  expect uncovered([Placed { ..label_at(center), choices: [far, near] }], [center]) == near - center
+  expect uncovered([Placed { ..label_at(center), choices: [far] }], [center]) == vec2(0.0, -16.0)
 }
 
 test "a label doesn't move onto another, onto an average pole or a plane, or over the rim" {
   above = center + vec2(0.0, -24.0)
   below = vec2(0.0, 16.0)
   expect uncovered([label_at(center), label_at(above)], [center]) == below
-  expect uncovered([Label { ..label_at(center), pole: center }], [center]) == vec2(0.0, -24.0)
-  expect uncovered([Label { ..label_at(center), avoids: [above] }], [center]) == below
+  expect uncovered([Placed { ..label_at(center), pole: center }], [center]) == vec2(0.0, -24.0)
+  expect uncovered([Placed { ..label_at(center), avoids: [above] }], [center]) == below
 
   north = vec2(0.0, -radius)
   expect uncovered([label_at(center + north)], [center + north]) == north + below
@@ -45,12 +56,6 @@ test "a label doesn't move onto another, onto an average pole or a plane, or ove
 
 test "with no clear space nearby, a label stays" {
   expect uncovered([label_at(center)], grid_around(center)) == vec2(0.0, 0.0)
-}
-
-// Where all the labels end up, from the center of the net.
-fn separated(take labels: List<Label>, dots: [Vec2<F64>]) -> List<Vec2<F64>> {
-  uncover(edit labels, dots, 4.0)
-  labels.map(label => label.spot - center)
 }
 
 const unmoved = vec2(0.0, 0.0)
@@ -66,20 +71,20 @@ test "of two labels that overlap, even by their borders, one moves" {
 test "with no clear space, a label covers dots instead of a label, and another plane last" {
   dots = grid_around(center)
   own = vec2(40.0, 0.0)
-  first = Label { ..label_at(center), choices: [center + own] }
+  first = Placed { ..label_at(center), choices: [center + own] }
   expect separated([first, label_at(center)], dots) == [own, unmoved]
-  expect separated([Label { ..first, avoids: [center + own] }, label_at(center)], dots)
+  expect separated([Placed { ..first, avoids: [center + own] }, label_at(center)], dots)
     == [vec2(0.0, -24.0), unmoved]
-  expect separated([Label { ..first, avoids: dots }, label_at(center)], dots) == [own, unmoved]
+  expect separated([Placed { ..first, avoids: dots }, label_at(center)], dots) == [own, unmoved]
 }
 
 test "of two labels, the one that has clear space moves" {
-  hemmed_in = Label { ..label_at(center), avoids: grid_around(center) }
+  hemmed_in = Placed { ..label_at(center), avoids: grid_around(center) }
   expect separated([hemmed_in, label_at(center)], []) == [unmoved, vec2(0.0, -24.0)]
 }
 
 // They fill all the room within reach of the center, and don't overlap.
-fn packed_labels() -> List<Label> {
+fn packed_labels() -> List<Placed> {
   List.filled_by(81, at => label_at(center + vec2(F64(at % 9 - 4) * 27.0, F64(at / 9 - 4) * 22.0)))
 }
 
@@ -94,16 +99,15 @@ test "a label that covers nothing stays, and one that moves ends near, and off t
   spots: List<(Offset, Offset)>,
   dot_spots: List<(Offset, Offset)>,
 ) {
-  before = spots.map(((x, y)) => label_at(center + vec2(F64(x), F64(y))))
+  placed = spots.map(((x, y)) => label_at(center + vec2(F64(x), F64(y))))
   dots = dot_spots.map(((x, y)) => center + vec2(F64(x), F64(y)))
-  var after = copy before
-  uncover(edit after, dots, 4.0)
-  for at, label in before {
-    if after[at].spot == label.spot { continue }
-    was = label.outline()
+  before = placed.map(it => tag_outline(it.spot, "F1"))
+  after = separated(placed, dots).map(offset => tag_outline(center + offset, "F1"))
+  for at, was in before {
+    if after[at] == was { continue }
     expect dots.any(dot => was.gap_to(dot) < 4.0)
-      or outlines_around(at, before).any(it => was.gap_between(it) < 0.8)
-    expect (after[at].spot - label.spot).length() <= 88.0
-    expect outlines_around(at, after).all(it => after[at].outline().gap_between(it) >= 2.0)
+      or (before[..at] + before[at + 1..]).any(it => was.gap_between(it) < 0.8)
+    expect (after[at].middle - was.middle).length() <= 88.0
+    expect (after[..at] + after[at + 1..]).all(it => after[at].gap_between(it) >= 2.0)
   }
 }

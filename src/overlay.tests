@@ -1,6 +1,8 @@
 import random
+import vectors { vec2 }
 import ./analysis { analyze }
 import ./faults
+import ./labels { place }
 import ./picture { Element, Picture, Tag, point }
 import ./plot
 import ./samples { Reading, Survey, crowded, evenly_spread, faults_of, pole, ring }
@@ -81,7 +83,7 @@ fn tags_on_net(drawn: Picture) -> List<Tag> { drawn.tags().filter(it => drawn.is
 // the code is asked, but isn't trusted: `check_planes` and `check_arcs` hold these places to the
 // lines that are drawn, and `check_moves` holds the drawn tags to these places.
 fn tags_as_placed(analysis: Analysis, drawn: Picture) -> List<Tag> {
-  spots = Draft.of(analysis).labels.map(label => label.spot)
+  spots = place(Draft.of(analysis).labels, backdrop_of(analysis))
   tags = tags_on_net(drawn)
   expect tags.size == spots.size
   List.filled_by(tags.size, at => Tag { ..tags[at], spot: spots[at] })
