@@ -1,5 +1,6 @@
 // Reads a survey: a table with a header, and then a row for each fault.
 import csv
+import ./notation { degrees_of, dip_of, strike_of }
 import ./sphere { Azimuth, Dip, Plane, bearing_of }
 
 pub data Fault { name: Text, plane: Plane }
@@ -8,12 +9,12 @@ pub table Problem     | message: Str {
   not_utf8            | "the table isn't UTF-8 text"
   no_direction_column | "the header needs a column named strike or dip_direction"
   no_dip_column       | "the header needs a column named dip"
-  bad_strike          | "the strike has to be a number from 0 to 360"
+  bad_strike          | notation.bad_strike
   bad_dip_direction   | "the dip direction has to be a number from 0 to 360, or a compass point such as NW"
   empty_dip_direction | "the dip direction can be empty only where the dip is 0 or 90"
   side_without_strike | "a compass point or an empty dip direction needs a strike from 0 to 360"
-  side_along_strike   | "the compass point is less than 20° from the strike, so it chooses no side"
-  bad_dip             | "the dip has to be a number from 0 to 90"
+  side_along_strike   | notation.side_along_strike
+  bad_dip             | notation.bad_dip
   row_in_quotes       | "a quote here runs on over a line with enough cells for a row, as ditto marks do"
   no_faults           | "there are no measurements"
 }
@@ -161,8 +162,8 @@ fn column_name(heading: Str) -> Text {
 spec fn rows_in(text: [u8], separator: u8) -> Int { csv.table_of(text, separator).size }
 
 fn plane_in(row: [Text], columns: Columns) -> Plane {
-  dip = dip_in(row, columns) else fail Problem.bad_dip
-  strike = strike_in(row, columns)
+  dip = dip_of(row[columns.dip]) else fail Problem.bad_dip
+  strike = if columns.strike is some(column) { strike_of(row[column]) } else { none }
   if columns.dip_direction is some(column) {
     return plane_by_dip_direction(row[column].trim(), strike, dip)
   }
@@ -185,14 +186,6 @@ fn plane_by_dip_direction(cell: Str, strike: Azimuth?, dip: Dip) -> Plane {
   Plane.toward(side, strike else fail Problem.side_without_strike, dip)
     else fail Problem.side_along_strike
 }
-
-fn dip_in(row: [Text], columns: Columns) -> Dip? { Dip.of(try degrees_of(row[columns.dip])) }
-
-fn strike_in(row: [Text], columns: Columns) -> Azimuth? {
-  Azimuth.of(try degrees_of(row[try columns.strike]))
-}
-
-pub fn degrees_of(cell: Str) -> F64? { cell.trim().trim_suffix("°").to_float() }
 
 fn name_in(rows: csv.Reader, columns: Columns) -> Text {
   if columns.name is some(column) and not rows.row[column].is_blank() {

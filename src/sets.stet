@@ -1,5 +1,5 @@
 // The sets that the user names. Each is a cone around the pole of a plane.
-import ./faults { degrees_of }
+import ./notation { dip_of, strike_of }
 import ./sphere { Azimuth, Dip, Plane, Pole, bearing_of }
 
 pub type Cone = Int where 1 <= it <= 45  // in degrees, from the pole to the edge
@@ -17,10 +17,10 @@ pub table Problem   | message: Str {
   bad_form          | "a set is written NAME:STRIKE/DIP[SIDE][:CONE]"
   empty_name        | "the name can't be empty"
   repeated_name     | "another set has the same name"
-  bad_strike        | "the strike has to be a number from 0 to 360"
-  bad_dip           | "the dip has to be a number from 0 to 90"
+  bad_strike        | notation.bad_strike
+  bad_dip           | notation.bad_dip
   bad_side          | "the side has to be a compass point such as NW"
-  side_along_strike | "the compass point is less than 20° from the strike, so it chooses no side"
+  side_along_strike | notation.side_along_strike
   bad_cone          | "the cone has to be a whole number of degrees from 1 to 45"
 }
 
@@ -64,17 +64,13 @@ fn parse_plane(text: Str) -> Plane {
   if before.bytes.any(byte => byte.is_letter()) { fail Problem.bad_strike }
   side_start = after.bytes.find_where(byte => byte.is_letter()) else after.size
 
-  strike = parse_strike(before) else fail Problem.bad_strike
-  dip = parse_dip(after[..side_start]) else fail Problem.bad_dip
+  strike = strike_of(before) else fail Problem.bad_strike
+  dip = dip_of(after[..side_start]) else fail Problem.bad_dip
   if side_start == after.size { return Plane.from_strike(strike, dip) }
 
   side = bearing_of(after[side_start..]) else fail Problem.bad_side
   Plane.toward(side, strike, dip) else fail Problem.side_along_strike
 }
-
-fn parse_strike(text: Str) -> Azimuth? { Azimuth.of(try degrees_of(text)) }
-
-fn parse_dip(text: Str) -> Dip? { Dip.of(try degrees_of(text)) }
 
 fn parse_cone(text: Str) -> Cone {
   degrees = text.trim_suffix("°").to_int() else fail Problem.bad_cone

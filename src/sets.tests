@@ -1,3 +1,4 @@
+import ./faults
 import ./samples { set }
 import ./sphere { compass_points }
 
