@@ -35,30 +35,97 @@ pub fn parse(text: Str) -> List<Fault> {
     result.size == rows_in(csv.without_bom(text, true), separator_of(text)) - 1
   }
 
-  separator = separator_of(text)
   spec body = csv.without_bom(text, true)
-  var rows = csv.reader(text, separator)  // A `named_reader` would refuse any repeated heading.
-  _ = read_row(edit rows, text, separator, none)
-  columns = columns_in(rows)
+  var table = Table(text)
+  table.read_header()
+  columns = columns_in(table.reader)
 
   var faults = List<Fault>()
-  while next_row(edit rows, text, separator, columns) {
-    invariant faults.size + rows_in(rows.remaining(), separator)
-      == max(rows_in(body, separator) - 1, 0)
+  while table.read_row() {
+    invariant faults.size + rows_in(table.reader.remaining(), table.separator)
+      == max(rows_in(body, table.separator) - 1, 0)
 
-    plane = plane_in(rows.row, columns) catch problem {
-      fail BadSurvey { line: rows.line, problem }
-    }
-
-    faults.push(Fault { name: name_in(rows, columns), plane })
+    plane = plane_in(table.reader.row, columns) catch problem { table.refuse(problem) }
+    faults.push(Fault { name: name_in(table.reader, columns), plane })
   }
 
-  if faults.is_empty() { fail BadSurvey { line: rows.line, problem: :no_faults } }
+  if faults.is_empty() { table.refuse(:no_faults) }
   faults
 }
 
-// The number of columns, and the positions of those that are read.
-data Columns { count: Size, name: Int?, strike: Int?, dip: Int, dip_direction: Int? }
+// A survey that's being read. The reader has the cells of the latest row, and its first line.
+data Table {
+  text: Str,
+  separator: csv.Separator,
+  reader: csv.Reader,
+  width: Size = 0,  // how many of the header's cells have been read
+}
+
+fn Table.new(text: Str) -> Table {
+  separator = separator_of(text)
+
+  // A `named_reader` would refuse any repeated heading.
+  Table { text, separator, reader: csv.reader(text, separator) }
+}
+
+fn Table.read_header(edit self) {
+  _ = @reader.next() catch broken {
+    @width = @reader.row.size
+    @refuse_broken_row(broken)
+  }
+
+  @width = @reader.row.size
+  @check_quotes()
+}
+
+// Reads a row under the header, which has to be just as wide. Returns false if there's none left.
+fn Table.read_row(edit self) -> Bool {
+  @reader.max_cells = @width  // This saves reading the rest of a wider row.
+  has_row = @reader.next() catch broken { @refuse_broken_row(broken) }
+  if not has_row { return false }
+
+  @check_quotes()
+  if @reader.row.size != @width {
+    fail csv.ParseError { line: @reader.line, kind: :wrong_cell_count }
+  }
+
+  true
+}
+
+// Checks the later lines of a row or header that was read whole.
+fn Table.check_quotes(self) {
+  if not @reader.row.any(cell => cell.has('\n')) { return }
+
+  // Reading drops only quotes, and the separators between cells. So with the cells joined again,
+  // each line has as many separators as it has in the text, and the text needn't be searched.
+  unquoted = @reader.row.join("{Char(@separator)}")
+  @check_later_lines(unquoted.lines()[1..])
+}
+
+// The reader names the line where a row or header breaks, which may be far below the stray quote.
+// So its later lines are checked first. Its cells are incomplete, so those lines have to come from
+// the text. That's slow, but it happens only once.
+fn Table.refuse_broken_row(self, broken: csv.ParseError) -> never {
+  if broken.line > @reader.line {
+    lines = @text.lines()
+    last = if broken.kind is :unclosed_quote { lines.size } else { broken.line }
+    @check_later_lines(lines[@reader.line..last])
+  }
+
+  if broken.kind is :too_many_cells { fail csv.ParseError { ..broken, kind: :wrong_cell_count } }
+  fail broken
+}
+
+// Two stray quotes make one cell of all that's between them. So a row is refused if any of its
+// lines after the first could be a row itself.
+fn Table.check_later_lines(self, lines: [Str]) {
+  if lines.any(line => line.split(@separator).count() >= @width) { @refuse(:row_in_quotes) }
+}
+
+fn Table.refuse(self, problem: Problem) -> never { fail BadSurvey { line: @reader.line, problem } }
+
+// The positions of the columns that are read.
+data Columns { name: Int?, strike: Int?, dip: Int, dip_direction: Int? }
 
 fn columns_in(header: csv.Reader) -> Columns {
   line = header.line
@@ -69,61 +136,10 @@ fn columns_in(header: csv.Reader) -> Columns {
 
   if not has_direction(names) { fail BadSurvey { line, problem: :no_direction_column } }
   Columns {
-    count: names.size,
     name: names.find("name"),
     strike: names.find("strike"),
     dip: names.find("dip") else fail BadSurvey { line, problem: :no_dip_column },
     dip_direction: dip_direction_names.filter_map(name => names.find(name)).first(),
-  }
-}
-
-// Refuses a row that isn't as wide as the header, without reading the rest of a wider one.
-fn next_row(edit rows: csv.Reader, text: Str, separator: csv.Separator, columns: Columns) -> Bool {
-  rows.max_cells = columns.count
-  has_row = {
-    read_row(edit rows, text, separator, columns.count)
-  } catch csv.ParseError { line, kind: :too_many_cells } {
-    fail csv.ParseError { line, kind: :wrong_cell_count }
-  }
-
-  if has_row and rows.row.size != columns.count {
-    fail csv.ParseError { line: rows.line, kind: :wrong_cell_count }
-  }
-
-  has_row
-}
-
-// Reads a row of `text`, or the header if there's no `width` yet. Two stray quotes make one cell of
-// all that's between them, so it's refused if one of its later lines could be a row.
-fn read_row(edit rows: csv.Reader, text: Str, separator: csv.Separator, width: Size?) -> Bool {
-  has_row = rows.next() catch broken {
-    // The reader names the line where a row breaks, which may be far below the stray quote.
-    if broken.line > rows.line {
-      lines = text.lines()
-      last = if broken.kind is :unclosed_quote { lines.size } else { broken.line }
-      refuse_hidden_rows(rows, lines[rows.line..last], separator, width)
-    }
-
-    fail broken
-  }
-
-  if has_row and rows.row.any(cell => cell.has('\n')) {
-    unquoted = rows.row.join("{Char(separator)}")
-    refuse_hidden_rows(rows, unquoted.lines()[1..], separator, width)
-  }
-
-  has_row
-}
-
-fn refuse_hidden_rows(
-  rows: csv.Reader,
-  later_lines: [Str],
-  separator: csv.Separator,
-  width: Size?,
-) {
-  header_cells = width else rows.row.size
-  if later_lines.any(line => line.split(separator).count() >= header_cells) {
-    fail BadSurvey { line: rows.line, problem: :row_in_quotes }
   }
 }
 
