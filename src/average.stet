@@ -1,6 +1,6 @@
 // The average direction of some poles.
 import vectors { Vec3 }
-import ./sphere { Pole, in_fixed_order, order_is_fixed }
+import ./sphere { Pole, in_fixed_order, order_is_fixed, without_float_error }
 
 pub const max_spread = 25.0  // in degrees
 
@@ -33,11 +33,10 @@ pub proof fn average_ignores_order(poles: [Pole], shuffled: [Pole]) {
   order_is_fixed(poles, shuffled)
 }
 
-// It's rounded, or the floats' errors would decide whether a spread of exactly 25° is too diffuse.
 fn spread_around(center: Pole, poles: [Pole]) -> F64 {
   var total = 0.0
   for pole in poles { total += pole.angle_to(center).powi(2) }
-  (total / F64(poles.size)).sqrt().round_to(8)
+  without_float_error((total / F64(poles.size)).sqrt())
 }
 
 // A symmetric 3 by 3 matrix, by its rows.

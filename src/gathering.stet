@@ -4,7 +4,7 @@ part proofs/gathering
 import ./families { Family, MinSize, under }
 import ./origins { Origin, respects_cones }
 import ./sets { NamedSet }
-import ./sphere { Pole }
+import ./sphere { Pole, without_float_error }
 
 pub type Reach = Int where 1 <= it <= 45  // in degrees, from a family's average plane
 
@@ -47,9 +47,7 @@ fn nearest_family(pole: Pole, settled: [Family], sets: [NamedSet], reach: Reach)
 // A pole's angle to a family's average plane, if it can join that family.
 fn angle_to_join(pole: Pole, family: Family, sets: [NamedSet], reach: Reach) -> F64? {
   average = try family.average.pole
-
-  // It's rounded, or the floats' errors would decide a tie, and whether the very edge is in reach.
-  angle = average.angle_to(pole).round_to(8)
+  angle = without_float_error(average.angle_to(pole))
   if angle <= F64(reach) and family.origin.admits(pole, sets) { angle } else { none }
 }
 

@@ -1,6 +1,6 @@
 // The sets that the user names. Each is a cone around the pole of a plane.
 import ./notation { dip_of, strike_of }
-import ./sphere { Azimuth, Dip, Plane, Pole, bearing_of }
+import ./sphere { Azimuth, Dip, Plane, Pole, bearing_of, without_float_error }
 
 pub type Cone = Int where 1 <= it <= 45  // in degrees, from the pole to the edge
 
@@ -8,8 +8,7 @@ const default_cone = 20
 
 pub data NamedSet { name: Text, pole: Pole, cone: Cone }
 
-// It's rounded, or the floats' errors would decide a tie, and whether the cone holds its own edge.
-pub fn NamedSet.angle_to(self, pole: Pole) -> F64 { @pole.angle_to(pole).round_to(8) }
+pub fn NamedSet.angle_to(self, pole: Pole) -> F64 { without_float_error(@pole.angle_to(pole)) }
 
 pub fn NamedSet.holds(self, pole: Pole) -> Bool { @angle_to(pole) <= F64(@cone) }
 

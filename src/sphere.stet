@@ -15,10 +15,14 @@ pub fn bearing_of(point: Str) -> Azimuth? {
   22.5 * F64(try compass_points.find_where(it => it.equals_no_case_ascii(point)))
 }
 
-// The number of the nearest step to an angle that's shown, where a half goes upward. The angle is
-// rounded to eight places first, or the floats' errors would decide which way a half goes.
+// An angle that's worked out has tiny errors, so it's rounded before it decides anything. Otherwise
+// they would settle a tie, whether an angle that's exactly at a limit is within it, and which way
+// an exact half is shown.
+pub fn without_float_error(angle: F64) -> F64 { angle.round_to(8) }
+
+// The number of the nearest step to an angle that's shown, where a half goes upward.
 fn nearest_step(angle: F64, step: F64) -> Int {
-  (angle.round_to(8) / step).round().to_int(0, 360) else panic("an angle is from 0 to 360")
+  (without_float_error(angle) / step).round().to_int(0, 360) else panic("an angle is from 0 to 360")
 }
 
 pub fn whole_degrees(angle: F64) -> Int { nearest_step(angle, 1.0) }
