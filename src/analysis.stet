@@ -18,11 +18,11 @@ pub data Angle { first: Int, second: Int, degrees: F64 }
 pub data SmallSet { name: Text, size: Int }
 
 pub data Analysis {
-  faults: List<Fault>,
+  faults: List<Fault>,  // a fault's position here is called its row
   sets: List<NamedSet>,
   density: Density,
   grouping: Grouping,
-  gathered: Set<Int>,  // the faults that are in a family only because they were gathered
+  gathered: Set<Int>,  // the rows that are in a family only because they were gathered
   angles: List<Angle>,
   small_sets: List<SmallSet>,
 }
@@ -38,8 +38,8 @@ pub fn analyze(
 
   // Every fault is in one family or is scattered, and nothing else is listed.
   claim identical(result.faults[..], faults)
-  claim every fault: Int {
-    times_listed(result.grouping, fault) == Int(0 <= fault < faults.size)
+  claim every row: Int {
+    times_listed(result.grouping, row) == Int(0 <= row < faults.size)
   }
 
   claim every family in result.grouping.families { family.members.size >= min_size }
@@ -158,7 +158,7 @@ pub proof fn gathering_only_adds(
 fn poles_of(faults: [Fault]) -> List<Pole> {
   claim result.size == faults.size
   claim every fault in faults { fault.plane.standard_pole() returns _ }
-  claim every at, fault in faults { identical(result[at], fault.plane.standard_pole()) }
+  claim every row, fault in faults { identical(result[row], fault.plane.standard_pole()) }
 
   faults.map(fault => fault.plane.standard_pole())
 }

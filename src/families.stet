@@ -1,17 +1,19 @@
-// Sorts poles into families. A pole is known by its position in the list that was given.
+// Sorts faults into families. A fault is known by its *row*: its position in the survey, from 0,
+// and so in the lists of poles and origins.
 part proofs/families
 
 import ./average { Average, average_ignores_order }
 import ./origins { Origin, Rank }
 import ./sphere { Pole }
 
+// `members` and `scattered` hold rows.
 pub data Family { origin: Origin, members: List<Int>, average: Average }
 pub data Grouping { families: List<Family>, scattered: List<Int> }
 
 pub type MinSize = Int where it >= 1
 
-pub spec fn times_listed(grouping: Grouping, pole: Int) -> Int {
-  grouping.families.sum(family => family.members.count_of(pole)) + grouping.scattered.count_of(pole)
+pub spec fn times_listed(grouping: Grouping, row: Int) -> Int {
+  grouping.families.sum(family => family.members.count_of(row)) + grouping.scattered.count_of(row)
 }
 
 // Whether a family's average plane and spread are those of its own members' poles.
@@ -30,13 +32,13 @@ pub spec fn is_largest_first(families: [Family]) -> Bool {
 
 spec fn Family.rank(self) -> (Int, Rank) { (-@members.size, @origin.rank()) }
 
-// The poles that have this origin, in order.
+// The rows that have this origin, in order.
 pub spec fn under(origin: Origin, origins: [Origin?]) -> [Int] {
-  claim every pole: Int {
-    result.has(pole) == (0 <= pole < origins.size and origins[pole] == origin)
+  claim every row: Int {
+    result.has(row) == (0 <= row < origins.size and origins[row] == origin)
   }
 
-  claim every pole in result { 0 <= pole < origins.size }
+  claim every row in result { 0 <= row < origins.size }
 
   if origins.is_empty() { return [] }
   last = origins.size - 1
@@ -47,13 +49,13 @@ pub spec fn under(origin: Origin, origins: [Origin?]) -> [Int] {
   }
 }
 
-// Makes a family, largest first, of each set of at least `min_size` poles that share an origin.
+// Makes a family, largest first, for each origin that has at least `min_size` rows.
 pub fn group(poles: [Pole], origins: [Origin?], min_size: MinSize) -> Grouping {
   require origins.size == poles.size
 
-  // Each pole is in one family or is scattered, and nothing else is listed.
-  claim every pole: Int {
-    times_listed(result, pole) == if 0 <= pole < poles.size { 1 } else { 0 }
+  // Each row is in one family or is scattered, and nothing else is listed.
+  claim every row: Int {
+    times_listed(result, row) == if 0 <= row < poles.size { 1 } else { 0 }
   }
 
   claim every family in result.families { family.members.size >= min_size }
@@ -61,7 +63,7 @@ pub fn group(poles: [Pole], origins: [Origin?], min_size: MinSize) -> Grouping {
 
   claim is_largest_first(result.families)
 
-  // A family is all the poles under its origin, and every origin with enough poles has a family.
+  // A family is all the rows under its origin, and every origin with enough rows has a family.
   claim every family in result.families { family.members == under(family.origin, origins) }
   claim every origin: Origin {
     if under(origin, origins).size >= min_size {
@@ -69,28 +71,28 @@ pub fn group(poles: [Pole], origins: [Origin?], min_size: MinSize) -> Grouping {
     }
   }
 
-  (by_origin, strays) = split_by_origin(origins)
+  (candidates, strays) = split_by_origin(origins)
   var families = List<Family>(), scattered = strays
-  for at, set in by_origin {
-    invariant every pole: Int {
-      families.sum(family => family.members.count_of(pole))
-          + scattered.count_of(pole)
-          + by_origin[at..].sum(rest => rest.members.count_of(pole))
-        == if 0 <= pole < poles.size { 1 } else { 0 }
+  for at, candidate in candidates {
+    invariant every row: Int {
+      families.sum(family => family.members.count_of(row))
+          + scattered.count_of(row)
+          + candidates[at..].sum(rest => rest.members.count_of(row))
+        == if 0 <= row < poles.size { 1 } else { 0 }
     }
 
     invariant every k, family in families {
-      family.origin == by_origin[k].origin and family.members == by_origin[k].members
+      family.origin == candidates[k].origin and family.members == candidates[k].members
     }
 
-    invariant every k in families.size..at { by_origin[k].members.size < min_size }
+    invariant every k in families.size..at { candidates[k].members.size < min_size }
 
-    if set.members.size >= min_size {
-      prove families.size == at by { prove by_origin[families.size].members.size >= min_size }
-      average = Average.of(set.members.map(member => poles[member]))
-      families.push(Family { origin: set.origin, members: set.members, average })
+    if candidate.members.size >= min_size {
+      prove families.size == at by { prove candidates[families.size].members.size >= min_size }
+      average = Average.of(candidate.members.map(member => poles[member]))
+      families.push(Family { origin: candidate.origin, members: candidate.members, average })
     } else {
-      scattered.extend(set.members)
+      scattered.extend(candidate.members)
     }
   }
 
@@ -98,57 +100,59 @@ pub fn group(poles: [Pole], origins: [Origin?], min_size: MinSize) -> Grouping {
   Grouping { families, scattered }
 }
 
-data OriginMembers { origin: Origin, members: List<Int> }
+// The rows under one origin, which are a family if there are enough of them.
+data Candidate { origin: Origin, members: List<Int> }
 
-fn OriginMembers.rank(self) -> (Int, Rank) { (-@members.size, @origin.rank()) }
+fn Candidate.rank(self) -> (Int, Rank) { (-@members.size, @origin.rank()) }
 
-// Returns the poles under each origin, largest set first, and those that are under none.
-fn split_by_origin(origins: [Origin?]) -> (List<OriginMembers>, List<Int>) {
-  claim every pole: Int {
-    result.0.sum(set => set.members.count_of(pole)) + result.1.count_of(pole)
-      == if 0 <= pole < origins.size { 1 } else { 0 }
+// Returns each origin's candidate, largest first, and the rows that have no origin.
+fn split_by_origin(origins: [Origin?]) -> (List<Candidate>, List<Int>) {
+  claim every row: Int {
+    result.0.sum(candidate => candidate.members.count_of(row)) + result.1.count_of(row)
+      == if 0 <= row < origins.size { 1 } else { 0 }
   }
 
-  claim are_sets_of(result.0, origins)
+  claim are_candidates_of(result.0, origins)
   claim every later in 0..result.0.size {
     every earlier in 0..later { result.0[earlier].rank() < result.0[later].rank() }
   }
 
-  var by_origin = List<OriginMembers>(), scattered = List<Int>()
-  for pole, origin in origins {
+  var candidates = List<Candidate>(), scattered = List<Int>()
+  for row, origin in origins {
     invariant every other: Int {
-      by_origin.sum(set => set.members.count_of(other)) + scattered.count_of(other)
-        == if 0 <= other < pole { 1 } else { 0 }
+      candidates.sum(candidate => candidate.members.count_of(other)) + scattered.count_of(other)
+        == if 0 <= other < row { 1 } else { 0 }
     }
 
-    // Each origin so far has one set, with all of its poles so far.
-    invariant are_sets_of(by_origin, origins[..pole])
+    // Each origin so far has one candidate, with all of its rows so far.
+    invariant are_candidates_of(candidates, origins[..row])
 
     if origin is some(known) {
-      add_member(edit by_origin, known, pole)
+      add_member(edit candidates, known, row)
     } else {
-      scattered.push(pole)
+      scattered.push(row)
     }
   }
 
-  by_origin.sort_by(set => set.rank())
-  (by_origin, scattered)
+  candidates.sort_by(candidate => candidate.rank())
+  (candidates, scattered)
 }
 
-// Whether there's exactly one set for each origin, which has all of its poles.
-spec fn are_sets_of(sets: [OriginMembers], origins: [Origin?]) -> Bool {
-  (every set in sets { set.members == under(set.origin, origins) })
-    and (every a in 0..sets.size {
-      every b in 0..a { sets[a].origin != sets[b].origin }
+// Whether there's exactly one candidate for each origin, which has all of its rows.
+spec fn are_candidates_of(candidates: [Candidate], origins: [Origin?]) -> Bool {
+  (every candidate in candidates { candidate.members == under(candidate.origin, origins) })
+    and (every a in 0..candidates.size {
+      every b in 0..a { candidates[a].origin != candidates[b].origin }
     })
     and every origin: Origin {
-      under(origin, origins).is_empty() or any set in sets { set.origin == origin }
+      under(origin, origins).is_empty()
+        or any candidate in candidates { candidate.origin == origin }
     }
 }
 
-fn add_member(edit sets: List<OriginMembers>, origin: Origin, pole: Int) {
-  match sets.find_where(set => set.origin == origin) {
-    some(at) => sets[at].members.push(pole)
-    none => sets.push(OriginMembers { origin, members: [pole] })
+fn add_member(edit candidates: List<Candidate>, origin: Origin, row: Int) {
+  match candidates.find_where(candidate => candidate.origin == origin) {
+    some(at) => candidates[at].members.push(row)
+    none => candidates.push(Candidate { origin, members: [row] })
   }
 }

@@ -5,7 +5,7 @@ fn found(peaks: [Int?]) -> List<Origin?> {
   origins.assign(List.filled(peaks.size, pole(0, 0)), peaks, [])
 }
 
-test "families come largest first, and a set that's too small is scattered" {
+test "families come largest first, and a peak with too few faults leaves them scattered" {
   peaks: List<Int?> = [7, none, 3, 9, 3, 7, 3, none]
   grouping = group(List.filled(8, pole(0, 0)), found(peaks), 2)
   expect grouping.families.map(family => family.members) == [[2, 4, 6], [0, 5]]

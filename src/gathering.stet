@@ -21,13 +21,13 @@ pub fn reassign(
   claim follows_rules(result, poles, origins, Round { settled, sets, reach })
 
   // No pole is gathered across the edge of a cone.
-  claim every at, pole in poles {
-    if result[at] is some(origin) and origins[at] != origin { respects_cones(origin, pole, sets) }
+  claim every row, pole in poles {
+    if result[row] is some(origin) and origins[row] != origin { respects_cones(origin, pole, sets) }
   }
 
-  List.filled_by(poles.size, at => {
-    is_member = settled.any(family => origins[at] == family.origin)
-    if is_member { origins[at] } else { nearest_family(poles[at], settled, sets, reach) }
+  List.filled_by(poles.size, row => {
+    is_member = settled.any(family => origins[row] == family.origin)
+    if is_member { origins[row] } else { nearest_family(poles[row], settled, sets, reach) }
   })
 }
 
@@ -62,7 +62,7 @@ pub spec fn follows_rules(
 ) -> Bool {
   reassigned.size == poles.size
     and origins.size == poles.size
-    and every at, pole in poles { is_choice(reassigned[at], pole, origins[at], round) }
+    and every row, pole in poles { is_choice(reassigned[row], pole, origins[row], round) }
 }
 
 // A family's member stays in it, and any other pole goes to the nearest family that it can join.

@@ -32,7 +32,7 @@ pub fn draw(analysis: Analysis, levels: [F64]) -> Legend {
   legend.add_symbols()
   if not analysis.sets.is_empty() { legend.add_cone_symbols() }
 
-  strays = analysis.grouping.scattered.map(at => analysis.faults[at].name)
+  strays = analysis.grouping.scattered.map(row => analysis.faults[row].name)
   if not strays.is_empty() { legend.add_scattered(strays) }
   legend
 }

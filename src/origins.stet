@@ -46,7 +46,7 @@ pub fn assign(poles: [Pole], peaks: [Int?], sets: [NamedSet]) -> List<Origin?> {
   claim follows_rules(result, Inputs { poles, peaks, sets })
 
   patches = count_patches(poles, peaks, sets)
-  List.filled_by(poles.size, at => origin_of(poles[at], peaks[at], sets, patches))
+  List.filled_by(poles.size, row => origin_of(poles[row], peaks[row], sets, patches))
 }
 
 // `kept` counts the poles that no cone holds.
@@ -70,10 +70,10 @@ fn count_patches(poles: [Pole], peaks: [Int?], sets: [NamedSet]) -> Map<Int, Pat
   claim are_counts(result, poles, peaks, sets)
 
   var patches = Map<Int, Patch>()
-  for at, pole in poles {
-    invariant are_counts(patches, poles[..at], peaks[..at], sets)
+  for row, pole in poles {
+    invariant are_counts(patches, poles[..row], peaks[..row], sets)
 
-    peak = peaks[at] else continue
+    peak = peaks[row] else continue
     edit patch = patches.get_or_insert(peak, Patch {})
     patch.size += 1
     if not is_held(pole, sets) { patch.kept += 1 }
@@ -146,7 +146,7 @@ spec fn is_origin_of(given: Origin?, pole: Pole, peak: Int?, inputs: Inputs) -> 
 pub spec fn follows_rules(assigned: [Origin?], inputs: Inputs) -> Bool {
   assigned.size == inputs.poles.size
     and inputs.peaks.size == inputs.poles.size
-    and every at, pole in inputs.poles {
-      is_origin_of(assigned[at], pole, inputs.peaks[at], inputs)
+    and every row, pole in inputs.poles {
+      is_origin_of(assigned[row], pole, inputs.peaks[row], inputs)
     }
 }

@@ -75,7 +75,7 @@ fn points_on(curves: [Curve]) -> List<Vec2<F64>> {
 fn among_dots(analysis: Analysis, family: Int, average: Pole) -> Pole {
   other = average.on_other_rim() else return average
   members = analysis.grouping.families[family].members
-  near_other = members.count(at => analysis.faults[at].plane.pole().unit.dot(other.unit) > 0.0)
+  near_other = members.count(row => analysis.faults[row].plane.pole().unit.dot(other.unit) > 0.0)
   if 2 * near_other > members.size { other } else { average }
 }
 

@@ -25,7 +25,7 @@ pub fn assign(poles: [Pole], density: Density) -> List<Int?> {
 
   // A pole's peak depends on its direction, and not on its place in the list.
   claim Territories(density) returns _
-  claim every at, pole in poles { result[at] == Territories(density).peak_of(pole) }
+  claim every row, pole in poles { result[row] == Territories(density).peak_of(pole) }
 
   territories = Territories(density)
   poles.map(pole => territories.peak_of(pole))

@@ -8,7 +8,7 @@ proof fn copies_under(
   origins: [Origin?],
   origin_of: fn(Pole) -> Origin?,
 ) {
-  require origins.size == poles.size, every at, pole in poles { origins[at] == origin_of(pole) }
+  require origins.size == poles.size, every row, pole in poles { origins[row] == origin_of(pole) }
 
   claim every member in under(origin, origins) { 0 <= member < poles.size }
   claim every pole: Pole {
@@ -32,9 +32,9 @@ proof fn same_poles_under(
   origin_of: fn(Pole) -> Origin?,
 ) {
   require is_permutation(poles, shuffled)
-  require origins.size == poles.size, every at, pole in poles { origins[at] == origin_of(pole) }
+  require origins.size == poles.size, every row, pole in poles { origins[row] == origin_of(pole) }
   require shuffled_origins.size == shuffled.size,
-    every at, pole in shuffled { shuffled_origins[at] == origin_of(pole) }
+    every row, pole in shuffled { shuffled_origins[row] == origin_of(pole) }
 
   claim under(origin, origins).size == under(origin, shuffled_origins).size
   claim is_permutation(
@@ -62,9 +62,9 @@ pub proof fn grouping_ignores_order(
   after: Grouping,
 ) {
   require is_permutation(poles, shuffled)
-  require origins.size == poles.size, every at, pole in poles { origins[at] == origin_of(pole) }
+  require origins.size == poles.size, every row, pole in poles { origins[row] == origin_of(pole) }
   require shuffled_origins.size == shuffled.size,
-    every at, pole in shuffled { shuffled_origins[at] == origin_of(pole) }
+    every row, pole in shuffled { shuffled_origins[row] == origin_of(pole) }
   require group(poles, origins, min_size) returns _,
     identical(group(poles, origins, min_size), before)
   require group(shuffled, shuffled_origins, min_size) returns _,

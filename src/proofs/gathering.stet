@@ -16,10 +16,11 @@ pub spec fn keeps_families(before: [Family], after: [Family]) -> Bool {
 // Whether each new member is within reach of the average plane that its family had before.
 pub spec fn adds_only_near(before: [Family], after: [Family], poles: [Pole], reach: Reach) -> Bool {
   every grown in after {
-    every at, pole in poles {
-      if grown.members.has(at) {
+    every row, pole in poles {
+      if grown.members.has(row) {
         any family in before {
-          family.origin == grown.origin and (family.members.has(at) or is_near(pole, family, reach))
+          family.origin == grown.origin
+            and (family.members.has(row) or is_near(pole, family, reach))
         }
       }
     }
@@ -67,8 +68,8 @@ pub proof fn regrouping_only_adds(
 
 proof fn no_fewer_under(origin: Origin, first: [Origin?], second: [Origin?]) {
   require first.size == second.size
-  require every at, given in first {
-    if given == origin { second[at] == origin }
+  require every row, given in first {
+    if given == origin { second[row] == origin }
   }
 
   claim under(origin, first).size <= under(origin, second).size

@@ -24,7 +24,7 @@ pub proof fn origins_ignore_order(
 
 spec fn has_peaks(inputs: Inputs, peak_of: fn(Pole) -> Int?) -> Bool {
   inputs.peaks.size == inputs.poles.size
-    and every at, pole in inputs.poles { inputs.peaks[at] == peak_of(pole) }
+    and every row, pole in inputs.poles { inputs.peaks[row] == peak_of(pole) }
 }
 
 proof fn same_origin(
@@ -84,7 +84,7 @@ proof fn counted_by_pole(
   sets: [NamedSet],
   peak_of: fn(Pole) -> Int?,
 ) {
-  require peaks.size == poles.size, every at, pole in poles { peaks[at] == peak_of(pole) }
+  require peaks.size == poles.size, every row, pole in poles { peaks[row] == peak_of(pole) }
 
   claim peaks.count(other => other == peak) == poles.count(pole => peak_of(pole) == peak)
   claim kept_by(peak, poles, peaks, sets)
