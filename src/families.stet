@@ -3,7 +3,7 @@
 part proofs/families
 
 import ./average { Average, average_ignores_order }
-import ./origins { Origin, Rank }
+import ./origins { Origin }
 import ./sphere { Pole }
 
 // `members` and `scattered` hold rows.
@@ -26,11 +26,18 @@ pub spec fn has_own_average(family: Family, poles: [Pole]) -> Bool {
 // Origins break ties of size, so that the order of the poles never does.
 pub spec fn is_largest_first(families: [Family]) -> Bool {
   every later in 0..families.size {
-    every earlier in 0..later { families[earlier].rank() < families[later].rank() }
+    every earlier in 0..later { families[earlier].rank().is_above(families[later].rank()) }
   }
 }
 
-spec fn Family.rank(self) -> (Int, Rank) { (-@members.size, @origin.rank()) }
+// All that decides a family's number.
+spec data Rank { size: Int, origin: Origin }
+
+spec fn Family.rank(self) -> Rank { Rank { size: @members.size, origin: @origin } }
+
+spec fn Rank.is_above(self, other: Rank) -> Bool {
+  @size > other.size or @size == other.size and @origin.comes_before(other.origin)
+}
 
 // The rows that have this origin, in order.
 pub spec fn under(origin: Origin, origins: [Origin?]) -> [Int] {
@@ -103,7 +110,10 @@ pub fn group(poles: [Pole], origins: [Origin?], min_size: MinSize) -> Grouping {
 // The rows under one origin, which are a family if there are enough of them.
 data Candidate { origin: Origin, members: List<Int> }
 
-fn Candidate.rank(self) -> (Int, Rank) { (-@members.size, @origin.rank()) }
+fn Candidate.comes_before(self, other: Candidate) -> Bool {
+  if @members.size == other.members.size { return @origin.comes_before(other.origin) }
+  @members.size > other.members.size
+}
 
 // Returns each origin's candidate, largest first, and the rows that have no origin.
 fn split_by_origin(origins: [Origin?]) -> (List<Candidate>, List<Int>) {
@@ -114,7 +124,7 @@ fn split_by_origin(origins: [Origin?]) -> (List<Candidate>, List<Int>) {
 
   claim are_candidates_of(result.0, origins)
   claim every later in 0..result.0.size {
-    every earlier in 0..later { result.0[earlier].rank() < result.0[later].rank() }
+    every earlier in 0..later { result.0[earlier].comes_before(result.0[later]) }
   }
 
   var candidates = List<Candidate>(), scattered = List<Int>()
@@ -134,7 +144,7 @@ fn split_by_origin(origins: [Origin?]) -> (List<Candidate>, List<Int>) {
     }
   }
 
-  candidates.sort_by(candidate => candidate.rank())
+  candidates.sort_with((a, b) => a.comes_before(b))
   (candidates, scattered)
 }
 

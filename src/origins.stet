@@ -7,14 +7,18 @@ import ./sphere { Pole }
 // `patch_size` counts all the poles in the peak's patch, before the cones take any.
 pub type Origin = named(Text) | found(peak: Int, patch_size: Size)
 
-pub type Rank = (Int, Text, Int, Int)
-
 // Of families that are as large as each other, the named ones come first, by name. The found ones
 // keep the order that they'd have with no sets and no gathering.
-pub fn Origin.rank(self) -> Rank {
-  match self {
-    :named(name) => (0, name, 0, 0)
-    :found(peak, patch_size) => (1, "", -patch_size, peak)
+pub fn Origin.comes_before(self, other: Origin) -> Bool {
+  match (self, other) {
+    (:named(name), :named(other_name)) => name < other_name
+    (:named(_), :found(_, _)) => true
+    (:found(_, _), :named(_)) => false
+    (:found(peak, size), :found(other_peak, other_size)) => if size == other_size {
+      peak < other_peak
+    } else {
+      size > other_size
+    }
   }
 }
 

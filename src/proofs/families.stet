@@ -125,5 +125,5 @@ proof fn same_ranks(first: [Family], second: [Family]) {
   ranks = first.map(family => family.rank())
   others = second.map(family => family.rank())
 
-  same_members_sorted(ranks, others, (a, b) => a < b)
+  same_members_sorted(ranks, others, (a, b) => a.is_above(b))
 }
