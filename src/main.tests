@@ -43,6 +43,18 @@ fn refusal(exit_code: u8, message: Str) -> CommandResult {
   CommandResult { exit_code, stderr: "stereonet: {message}\n" }
 }
 
+fn check_report(options: Str, input: Str, report: Str) {
+  with_tool(() => {
+    expect run_command("--format text {options}", input: input) == CommandResult { stdout: report }
+  })
+}
+
+fn check_refusal(options: Str, input: Str, exit_code: u8, message: Str) {
+  with_tool(() => {
+    expect run_command("--format text {options}", input: input) == refusal(exit_code, message)
+  })
+}
+
 test "the report is printed or saved, from a file or standard input" with scenarios {
   with_tool(() => {
     expect run_command("--format text --min-size 3", input: survey)
@@ -77,10 +89,8 @@ test "a diffuse family is reported without a plane" with scenarios {
 }
 
 test "a name can't add lines to the report" with scenarios {
-  with_tool(() => {
-    report = run_command("--format text", input: "strike,dip,name\n0,0,\"a\nb\"").stdout
-    expect report == "1 fault: 0 families, 1 scattered\n\nScattered\n  a\u{fffd}b: horizontal\n"
-  })
+  report = "1 fault: 0 families, 1 scattered\n\nScattered\n  a\u{fffd}b: horizontal\n"
+  check_report("", "strike,dip,name\n0,0,\"a\nb\"", report)
 }
 
 test "a bad survey is refused, and nothing is saved" with scenarios {
@@ -94,12 +104,10 @@ test "a bad survey is refused, and nothing is saved" with scenarios {
   })
 }
 
-test "files that can't be used are named, and the survey is never overwritten" with scenarios {
+test "files that can't be used are named" with scenarios {
   with_tool(() => {
     expect run_command("x") == refusal(2, `"x": no such file or folder`)
     expect run_command("in.csv -o x/y") == refusal(3, `"x/y": no such file or folder`)
-    expect run_command("in.csv -o ./in.csv") == refusal(3, "--out would overwrite the measurements")
-    expect read_file("in.csv") == survey
   })
 }
 
@@ -134,31 +142,48 @@ test "the radius that's asked for finds the families, and is the one in the key"
   })
 }
 
-test "a survey that comes by standard input isn't overwritten" with scenarios {
+const would_overwrite = "--out would overwrite the measurements"
+
+test "--out never replaces the survey that's read, from a file or standard input" with scenarios {
+  options = each("in.csv -o ./in.csv", "-o in.csv")
   with_tool(() => {
-    expect run_command("-o in.csv", input: survey)
-      == refusal(3, "--out would overwrite the measurements")
+    expect run_command(options, input: survey) == refusal(3, would_overwrite)
     expect read_file("in.csv") == survey
   })
 }
 
-test "--out replaces anything but a survey, wherever the input came from" with scenarios {
-  source = each("in.csv", "")
-  format = each("svg", "text")
-  (before, is_survey) = each(
-    (Text(survey), true),
-    (survey.replace(",", each(";", "\t", "|")), true),
-    ("\u{feff}\r\nDip Direction,Dip\r\nunfinished", true),
-    (Text(expected_report), false),
-    ("<svg xmlns=\"http://www.w3.org/2000/svg\"/>", false),
-    ("", false),
-  )
+// Tables with each separator, and with each heading for the dip direction.
+fn other_surveys() -> List<Text> {
+  var tables = [",", ";", "\t", "|"].map(separator => survey.replace(",", separator))
+  tables.push("\u{feff}\r\nDip Direction,Dip\r\nunfinished")
+  tables.push("Dip Azimuth|Dip\n100|60\n")
+  for heading in ["dip_direction", "Dip Dir", "DIPDIR", "dip-azimuth", "dip_quadrant", "dip_side"] {
+    tables.push("{heading},dip\n280,60\n")
+    tables.push("strike;dip;{heading}\n10;60;W\n")
+    tables.push("{heading},dip,notes,notes\n280,60,a,b\n")
+  }
+
+  tables
+}
+
+test "--out never replaces another survey, whatever its header" with scenarios {
+  set_time_limit(120s)
+  options = "{each("in.csv", "")} --format {each("svg", "text")}"
+  before = each(other_surveys())
+  with_tool(() => {
+    write_file("old.csv", before)
+    expect run_command("{options} --out old.csv", input: survey) == refusal(3, would_overwrite)
+    expect read_file("old.csv") == before
+  })
+}
+
+test "--out replaces a report, a plot or an empty file" with scenarios {
+  options = "{each("in.csv", "")} --format {each("svg", "text")}"
+  before = each(expected_report, "<svg xmlns=\"http://www.w3.org/2000/svg\"/>", "")
   with_tool(() => {
     write_file("out", before)
-    printed = run_command("{source} --format {format}", input: survey).stdout
-    saving = run_command("{source} --format {format} -o out", input: survey)
-    expect saving.exit_code == if is_survey { 3 } else { 0 }
-    expect read_file("out") == if is_survey { before } else { printed }
+    expect run_command("{options} -o out", input: survey) == CommandResult {}
+    expect read_file("out") == run_command(options, input: survey).stdout
   })
 }
 
@@ -175,9 +200,7 @@ test "a fault dips to the side that's written, from either end of its strike" wi
       line 6: strike 189°, dip 59° W
 
     """
-  with_tool(() => {
-    expect run_command("--format text", input: input) == CommandResult { stdout: report }
-  })
+  check_report("", input, report)
 }
 
 test "numbers, compass points and empty cells can share a column" with scenarios {
@@ -196,18 +219,13 @@ test "numbers, compass points and empty cells can share a column" with scenarios
       line 8: horizontal
 
     """
-  with_tool(() => {
-    expect run_command("--format text --min-size 8", input: input)
-      == CommandResult { stdout: report }
-  })
+  check_report("--min-size 8", input, report)
 }
 
 test "an azimuth is read in place of a quadrant" with scenarios {
   input = "strike,dip_quadrant,dip,dip-azimuth\n10,E,60,285\n"
   report = "1 fault: 0 families, 1 scattered\n\nScattered\n  line 2: strike 195°, dip 60° WNW\n"
-  with_tool(() => {
-    expect run_command("--format text", input: input) == CommandResult { stdout: report }
-  })
+  check_report("", input, report)
 }
 
 test "a row whose side can't be told is refused, with its line and the reason" with scenarios {
@@ -229,39 +247,17 @@ test "a row whose side can't be told is refused, with its line and the reason" w
       "the dip direction has to be a number from 0 to 360, or a compass point such as NW",
     ),
   )
-  with_tool(() => {
-    expect run_command("--format text", input: input) == refusal(1, "line 3: {message}")
-  })
+  check_refusal("", input, 1, "line 3: {message}")
 }
 
-test "--out never replaces a survey, whatever heading its dip direction has" with scenarios {
-  heading = each("dip_direction", "Dip Dir", "DIPDIR", "dip-azimuth", "dip_quadrant", "dip_side")
-  before = each(
-    "{heading},dip\n280,60\n",
-    "strike;dip;{heading}\n10;60;W\n",
-    "{heading},dip,notes,notes\n280,60,a,b\n",
-  )
-  with_tool(() => {
-    write_file("out", before)
-    expect run_command("in.csv -o out") == refusal(3, "--out would overwrite the measurements")
-    expect read_file("out") == before
-  })
-}
-
-test "two columns of notes are ignored, but two dip directions are refused" with scenarios {
+test "two columns of notes are ignored" with scenarios {
   report = "1 fault: 0 families, 1 scattered\n\nScattered\n  line 2: strike 010°, dip 60° E\n"
-  with_tool(() => {
-    expect run_command("--format text", input: "strike,dip,notes,notes\n10,60,a,b\n")
-      == CommandResult { stdout: report }
-    expect run_command("--format text", input: "strike,dip,dip_dir,Dip Dir\n10,60,W,E\n")
-      == refusal(1, "line 1: two columns have the same name")
-  })
+  check_report("", "strike,dip,notes,notes\n10,60,a,b\n", report)
 }
 
-fn check_report(options: Str, input: Str, report: Str) {
-  with_tool(() => {
-    expect run_command("--format text {options}", input: input) == CommandResult { stdout: report }
-  })
+test "two columns with one name for the dip direction are refused" with scenarios {
+  input = "strike,dip,dip_dir,Dip Dir\n10,60,W,E\n"
+  check_refusal("", input, 1, "line 1: two columns have the same name")
 }
 
 test "two sets part a merged pair, and a fault that's halfway is scattered" with scenarios {
@@ -730,9 +726,7 @@ test "quotes that run over a row are refused, with the line where they start" wi
     ("strike,dip,site\n12,61,\"\n100,30W,\"\n", 2),
     ("strike,dip,note\n100,30,dry\n10,60,\"scarp\nwet, loose, red\"\n", 3),
   )
-  with_tool(() => {
-    expect run_command("--format text", input: input) == refusal(1, "line {line}: {row_in_quotes}")
-  })
+  check_refusal("", input, 1, "line {line}: {row_in_quotes}")
 }
 
 test "a heading or a note may run on over lines that are too short for a row" with scenarios {
@@ -891,20 +885,9 @@ test "a half goes upward into the next compass point, north, and vertical" with 
   check_report("", "strike,dip\n11.25,60\n11.24,60\n359.5,0.5\n200,89.5\n200,0.49\n", report)
 }
 
-test "--out doesn't replace a survey with bars between its cells" with scenarios {
-  with_tool(() => {
-    write_file("old.csv", "Dip Azimuth|Dip\n100|60\n")
-    expect run_command("--out old.csv", input: "strike,dip\n10,60\n")
-      == refusal(3, "--out would overwrite the measurements")
-    expect read_file("old.csv") == "Dip Azimuth|Dip\n100|60\n"
-  })
-}
-
 test "a wrong --set is named before a mistake in the survey" with scenarios {
-  with_tool(() => {
-    expect run_command("--format text --set a:10/91", input: "strike,dip\n361,60\n")
-      == refusal(2, `--set "a:10/91": the dip has to be a number from 0 to 90`)
-  })
+  message = `--set "a:10/91": the dip has to be a number from 0 to 90`
+  check_refusal("--set a:10/91", "strike,dip\n361,60\n", 2, message)
 }
 
 test "a broken note is named by its first line only if it hides a row" with scenarios {
