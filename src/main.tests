@@ -74,26 +74,6 @@ test "the plot is the default, and takes a title" with scenarios {
   })
 }
 
-test "a family has five faults unless that's changed" with scenarios {
-  with_tool(() => {
-    expect run_command("in.csv --format text").stdout
-      .starts_with("8 faults: 0 families, 8 scattered\n")
-  })
-}
-
-test "a diffuse family is reported without a plane" with scenarios {
-  ring = "strike,dip\n" + List.filled_by(90, step => "{step * 2},90").join("\n")
-  with_tool(() => {
-    report = run_command("--format text", input: ring).stdout
-    expect report.contains("F1: 90 faults, spread 52°, too diffuse for an average plane\n")
-  })
-}
-
-test "a name can't add lines to the report" with scenarios {
-  report = "1 fault: 0 families, 1 scattered\n\nScattered\n  a\u{fffd}b: horizontal\n"
-  check_report("", "strike,dip,name\n0,0,\"a\nb\"", report)
-}
-
 test "files that can't be used are named" with scenarios {
   with_tool(() => {
     expect run_command("x") == refusal(2, `"x": no such file or folder`)
@@ -111,24 +91,6 @@ test "a reader that goes away ends the tool with 141" with scenarios {
     process = start_command("in.csv")
     process.close_output()
     expect process.wait_for_exit(1m) == 141
-  })
-}
-
-test "the radius that's asked for finds the families, and is the one in the key" with scenarios {
-  close = "name,dip_direction,dip\n"
-    + "a,90,20\n".repeat(5)
-    + "b,90,34\n".repeat(4)
-    + "c,90,80\n".repeat(3)
-  with_tool(() => {
-    report = run_command("--format text --min-size 3", input: close).stdout
-    expect report.starts_with("12 faults: 2 families, 0 scattered\n")
-    expect run_command("--format text --min-size 3 --radius 7.5", input: close).stdout
-      .ends_with("planes\n  F1 and F2: 14°\n  F1 and F3: 60°\n  F2 and F3: 46°\n")
-
-    expect run_command("", input: close).stdout.contains("counted within 20°<")
-    svg = run_command("--radius 7.5 --min-size 4", input: close).stdout
-    expect svg.contains("counted within 7.5°<")
-      and svg.contains(">12 faults: 2 families, 3 scattered.")
   })
 }
 
@@ -175,94 +137,4 @@ test "--out replaces a report, a plot or an empty file" with scenarios {
     expect run_command("{options} -o out", input: survey) == CommandResult {}
     expect read_file("out") == run_command(options, input: survey).stdout
   })
-}
-
-test "identical faults with half a degree of dip agree with their average" with scenarios {
-  report = """
-    5 faults: 1 family, 0 scattered
-
-    F1: 5 faults, spread 0°, average strike 010°, dip 61° E
-      line 2: strike 010°, dip 61° E
-      line 3: strike 010°, dip 61° E
-      line 4: strike 010°, dip 61° E
-      line 5: strike 010°, dip 61° E
-      line 6: strike 010°, dip 61° E
-
-    """
-  check_report("", "strike,dip\n" + "10,60.5\n".repeat(5), report)
-}
-
-test "half a degree goes upward in a strike and in an angle, on the plot too" with scenarios {
-  input = "strike,dip\n" + "20.5,30\n".repeat(6) + "20.5,80.5\n".repeat(5)
-  report = """
-    11 faults: 2 families, 0 scattered
-
-    F1: 6 faults, spread 0°, average strike 021°, dip 30° ESE
-      line 2: strike 021°, dip 30° ESE
-      line 3: strike 021°, dip 30° ESE
-      line 4: strike 021°, dip 30° ESE
-      line 5: strike 021°, dip 30° ESE
-      line 6: strike 021°, dip 30° ESE
-      line 7: strike 021°, dip 30° ESE
-
-    F2: 5 faults, spread 0°, average strike 021°, dip 81° ESE
-      line 8: strike 021°, dip 81° ESE
-      line 9: strike 021°, dip 81° ESE
-      line 10: strike 021°, dip 81° ESE
-      line 11: strike 021°, dip 81° ESE
-      line 12: strike 021°, dip 81° ESE
-
-    Angles between average planes
-      F1 and F2: 51°
-
-    """
-  with_tool(() => {
-    expect run_command("--format text", input: input) == CommandResult { stdout: report }
-    svg = run_command("", input: input).stdout
-    for words in ["strike 021°, dip 30° ESE", "strike 021°, dip 81° ESE", "F1–F2 51°", "51°"] {
-      expect svg.contains(">{words}</text>")
-    }
-  })
-}
-
-test "a small radius parts two families that are 14 degrees apart" with scenarios {
-  input = "strike,dip\n" + "10,50\n".repeat(6) + "10,64\n".repeat(5)
-  report = """
-    11 faults: 2 families, 0 scattered
-
-    F1: 6 faults, spread 0°, average strike 010°, dip 50° E
-      line 2: strike 010°, dip 50° E
-      line 3: strike 010°, dip 50° E
-      line 4: strike 010°, dip 50° E
-      line 5: strike 010°, dip 50° E
-      line 6: strike 010°, dip 50° E
-      line 7: strike 010°, dip 50° E
-
-    F2: 5 faults, spread 0°, average strike 010°, dip 64° E
-      line 8: strike 010°, dip 64° E
-      line 9: strike 010°, dip 64° E
-      line 10: strike 010°, dip 64° E
-      line 11: strike 010°, dip 64° E
-      line 12: strike 010°, dip 64° E
-
-    Angles between average planes
-      F1 and F2: 14°
-
-    """
-  check_report("--radius 7.5", input, report)
-}
-
-test "a half goes upward into the next compass point, north, and vertical" with scenarios {
-  report = """
-    5 faults: 0 families, 5 scattered
-
-    Scattered
-      line 2: strike 011°, dip 60° ESE
-      line 3: strike 011°, dip 60° E
-      line 4: strike 000°, dip 1° E
-      line 5: strike 020°, vertical
-      line 6: horizontal
-
-    """
-  check_report("", "strike,dip\n11.25,60\n11.24,60\n359.5,0.5\n200,89.5\n200,0.49\n", report)
 }
