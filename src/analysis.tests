@@ -47,23 +47,37 @@ test "turning the whole survey on its side moves hardly any fault to another fam
   }
 }
 
-test "shuffling the rows changes no family" {
+test "a small family beside a large one doesn't take the large one's outskirts" {
   var rng = random.new(each(0..3))
-  faults = faults_of(rift(2))
-  var shuffled = copy faults
-  rng.shuffle(edit shuffled)
-  expect names_by_family(shuffled) == names_by_family(faults)
-}
-
-fn names_by_family(faults: [Fault]) -> List<List<Text>> {
-  analyze(faults, 20.0, 5).grouping.families
-    .map(family => family.members.map(member => faults[member].name).sorted())
+  poles = cluster(edit rng, pole(100, 70), 10.0, 300) + cluster(edit rng, pole(100, 20), 3.0, 15)
+  [_, small] = analysis_of(poles).grouping.families else panic("two were planted")
+  expect has_average_near(small, pole(100, 20))
+  expect small.members.all(member => poles[member].angle_to(pole(100, 20)) < 25.0)
 }
 
 test "vertical faults are one family, whichever side they were read from" {
   grouping = analysis_of(List.filled(3, pole(90, 90)) + List.filled(3, pole(270, 90))).grouping
   expect grouping.families.map(family => family.members) == [[0, 1, 2, 3, 4, 5]]
   expect has_average_near(grouping.families[0], pole(90, 90))
+}
+
+test "steep faults on opposite rims are one vertical family, at any radius" (
+  direction: WholeAzimuth,
+  radius: WholeRadius,
+  extra: SmallMinSize,
+) {
+  set_time_limit(120s)
+  half = 2 + extra
+  dip = 90 - radius / 5
+  faults = faults_of(
+    List.filled(half, pole(direction, dip)) + List.filled(half, pole(direction + 180, dip))
+  )
+
+  // Neither rim has enough faults by itself.
+  [family] = analyze(faults, F64(radius), 2 * half).grouping.families else panic("one was planted")
+  expect family.average.pole is some(average) and average.angle_to(pole(direction, 90)) < 1e-6
+  expect family.average.spread.is_near(F64(90 - dip), 1e-6)
+  expect analyze(faults, F64(radius), 2 * half + 1).grouping.families.is_empty()
 }
 
 test "a ring is a family with no average plane and no angles" {
@@ -109,17 +123,60 @@ fn sorted_names(members: [Int], faults: [Fault]) -> List<Text> {
   members.map(member => faults[member].name).sorted()
 }
 
-fn copies(count: Size, dip_direction: F64, dip: F64) -> List<Plane> {
-  List.filled(count, Plane { dip_direction, dip })
+test "shuffling the rows of a rift changes nothing" {
+  var rng = random.new(each(0..3))
+  faults = faults_of(rift(2))
+  var shuffled = copy faults
+  rng.shuffle(edit shuffled)
+  expect findings(shuffled, 20, 5) == findings(faults, 20, 5)
 }
 
-test "the order of the rows changes nothing, with any options" (survey: Survey) {
+// The same plane, as someone else could have written it down.
+fn reread(plane: Plane) -> Plane {
+  if plane.dip == 90.0 or plane.dip == 0.0 {
+    return Plane { ..plane, dip_direction: (plane.dip_direction + 180.0).floor_mod(360.0) }
+  }
+
+  if plane.dip_direction == 0.0 { Plane { ..plane, dip_direction: 360.0 } } else { plane }
+}
+
+// Shuffles the rows and reorders the sets, with all, half or none of the faults reread.
+fn check_rewritten(survey: Survey, sets: [NamedSet], gather: Reach?) {
+  expected = findings(survey.faults(), survey.radius, survey.min_size, sets, gather)
+  var rng = random.new(survey.seed), reordered = sets.reversed()
+  for share in [1.0, 0.5, 0.0] {
+    var faults = survey.faults()
+    for edit fault in faults {
+      if rng.chance(share) { fault.plane = reread(fault.plane) }
+    }
+
+    rng.shuffle(edit faults)
+    expect findings(faults, survey.radius, survey.min_size, reordered, gather) == expected
+    rng.shuffle(edit reordered)
+  }
+}
+
+test "no order of rows and no vertical fault's side changes the families" (survey: Survey) {
   set_time_limit(120s)
-  faults = survey.faults()
-  var rng = random.new(survey.seed), shuffled = copy faults
-  rng.shuffle(edit shuffled)
-  expect findings(shuffled, survey.radius, survey.min_size)
-    == findings(faults, survey.radius, survey.min_size)
+  check_rewritten(survey, [], none)
+}
+
+test "no order and no vertical fault's side changes what the sets get" (survey: Survey) {
+  set_time_limit(120s)
+  check_rewritten(survey, survey.sets(), none)
+}
+
+test "no order and no vertical fault's side changes what's gathered" (
+  survey: Survey,
+  has_sets: Bool,
+  reach: Reach,
+) {
+  set_time_limit(120s)
+  check_rewritten(survey, if has_sets { survey.sets() } else { List<NamedSet>() }, reach)
+}
+
+fn copies(count: Size, dip_direction: F64, dip: F64) -> List<Plane> {
+  List.filled(count, Plane { dip_direction, dip })
 }
 
 test "the order of the rows doesn't tip a spread of 25°, or an average that's halfway" {
@@ -133,28 +190,6 @@ test "the order of the rows doesn't tip a spread of 25°, or an average that's h
   expect findings(faults.reversed(), 45, 5) == findings(faults, 45, 5)
 }
 
-// The same plane, as someone else could have written it down.
-fn reread(plane: Plane) -> Plane {
-  if plane.dip == 90.0 or plane.dip == 0.0 {
-    return Plane { ..plane, dip_direction: (plane.dip_direction + 180.0).floor_mod(360.0) }
-  }
-
-  if plane.dip_direction == 0.0 { Plane { ..plane, dip_direction: 360.0 } } else { plane }
-}
-
-test "reading some faults from the other side changes nothing, with any options" (survey: Survey) {
-  set_time_limit(120s)
-  faults = survey.faults()
-  var rng = random.new(survey.seed)
-  mixed = faults.map(it => Fault {
-    ..it,
-    plane: if rng.chance(0.5) { reread(it.plane) } else { it.plane },
-  })
-
-  expect findings(mixed, survey.radius, survey.min_size)
-    == findings(faults, survey.radius, survey.min_size)
-}
-
 test "the side doesn't tip a spread of 25°, or an average that's halfway" {
   planes = each(
     copies(4, 20.0, 90.0) + copies(24, 70.0, 90.0) + copies(4, 120.0, 90.0),
@@ -163,43 +198,6 @@ test "the side doesn't tip a spread of 25°, or an average that's halfway" {
   )
   expect findings(named(planes), 45, 5).families.size == 1
   expect findings(named(planes.map(it => reread(it))), 45, 5) == findings(named(planes), 45, 5)
-}
-
-test "steep faults on opposite rims are one vertical family, at any radius" (
-  direction: WholeAzimuth,
-  radius: WholeRadius,
-  extra: SmallMinSize,
-) {
-  set_time_limit(120s)
-  half = 2 + extra
-  dip = 90 - radius / 5
-  faults = faults_of(
-    List.filled(half, pole(direction, dip)) + List.filled(half, pole(direction + 180, dip))
-  )
-
-  // Neither rim has enough faults by itself.
-  [family] = analyze(faults, F64(radius), 2 * half).grouping.families else panic("one was planted")
-  expect family.average.pole is some(average) and average.angle_to(pole(direction, 90)) < 1e-6
-  expect family.average.spread.is_near(F64(90 - dip), 1e-6)
-  expect analyze(faults, F64(radius), 2 * half + 1).grouping.families.is_empty()
-}
-
-test "a small family beside a large one doesn't take the large one's outskirts" {
-  var rng = random.new(each(0..3))
-  poles = cluster(edit rng, pole(100, 70), 10.0, 300) + cluster(edit rng, pole(100, 20), 3.0, 15)
-  [_, small] = analysis_of(poles).grouping.families else panic("two were planted")
-  expect has_average_near(small, pole(100, 20))
-  expect small.members.all(member => poles[member].angle_to(pole(100, 20)) < 25.0)
-}
-
-test "with sets too, no order and no vertical fault's side changes anything" (survey: Survey) {
-  set_time_limit(120s)
-  var rng = random.new(survey.seed), sets = survey.sets()
-  var faults = survey.faults().map(it => Fault { ..it, plane: reread(it.plane) })
-  rng.shuffle(edit faults)
-  rng.shuffle(edit sets)
-  expect findings(faults, survey.radius, survey.min_size, sets)
-    == findings(survey.faults(), survey.radius, survey.min_size, survey.sets())
 }
 
 // A plain model of the rules for sets, which starts from the families that are found without them.
@@ -317,21 +315,7 @@ test "gathering changes just what a plain model says" (survey: Survey, reach: Re
   check_gathering(survey, [], reach)
 }
 
-test "gathering changes just what that model says with sets too" (survey: Survey, reach: Reach) {
+test "with sets, gathering changes just what a plain model says" (survey: Survey, reach: Reach) {
   set_time_limit(120s)
   check_gathering(survey, survey.sets(), reach)
-}
-
-test "no order and no vertical fault's side changes what's gathered" (
-  survey: Survey,
-  has_sets: Bool,
-  reach: Reach,
-) {
-  set_time_limit(120s)
-  sets = if has_sets { survey.sets() } else { List<NamedSet>() }
-  var rng = random.new(survey.seed)
-  var faults = survey.faults().map(it => Fault { ..it, plane: reread(it.plane) })
-  rng.shuffle(edit faults)
-  expect findings(faults, survey.radius, survey.min_size, sets.reversed(), reach)
-    == findings(survey.faults(), survey.radius, survey.min_size, sets, reach)
 }
