@@ -1,13 +1,13 @@
 import ./analysis { analyze }
 import ./picture { Element, Picture }
-import ./plot
+import ./plot { picture_of }
 import ./samples { faults_of, pole, set }
 import ./sets { NamedSet }
 
-fn picture_of(sets: [NamedSet]) -> Picture {
+fn picture_with(sets: [NamedSet]) -> Picture {
   poles =
     List.filled(9, pole(200, 30)) + List.filled(3, pole(90, 20)) + List.filled(3, pole(90, 80))
-  Picture.of(plot.draw(analyze(faults_of(poles), 20.0, 5, sets), "Test"))
+  picture_of(analyze(faults_of(poles), 20.0, 5, sets))
 }
 
 // They're in order of name. The sample in the legend is a straight line.
@@ -23,7 +23,7 @@ test "an outline runs once around its cone's edge, and never across the net" {
     }
   }
 
-  drawn = picture_of(sets)
+  drawn = picture_with(sets)
   outlines = outlines_in(drawn)
   expect outlines.size == sets.size
   for at, named in sets {
@@ -45,13 +45,13 @@ test "an outline runs once around its cone's edge, and never across the net" {
 }
 
 test "an outline has its family's color, even with no plane, or is gray for too small a set" {
-  drawn = picture_of([set("empty", 300, 80, 5), set("diffuse", 90, 50, 35)])
+  drawn = picture_with([set("empty", 300, 80, 5), set("diffuse", 90, 50, 35)])
   expect outlines_in(drawn).map(it => it.get("stroke")) == [drawn.color_of("F2"), "#777777"]
   expect drawn.elements.count(it => it.has("class", "plane")) == 1
 }
 
 test "a plane's label doesn't hide a narrow cone at the middle of that plane" {
-  drawn = picture_of([set("narrow", 20, 60, 1)])
+  drawn = picture_with([set("narrow", 20, 60, 1)])
   edge = outlines_in(drawn)[0].pieces()[0]
   expect drawn.tags().all(tag => edge.all(spot => (spot - tag.spot).length() > tag.size.x / 2.0))
 }

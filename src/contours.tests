@@ -1,18 +1,9 @@
 import random
+import ./picture { winding }
 import ./samples { evenly_spread, noise, pole, ring }
 
 fn encloses(curves: [Curve], point: Vec2<F64>) -> Bool {
-  var is_inside = false
-  for curve in curves {
-    for at in 1..curve.points.size {
-      a = curve.points[at - 1]
-      b = curve.points[at]
-      if (a.y > point.y) == (b.y > point.y) { continue }
-      if point.x < a.x + (b.x - a.x) * (point.y - a.y) / (b.y - a.y) { is_inside = not is_inside }
-    }
-  }
-
-  is_inside
+  winding(curves.map(curve => curve.points), point) % 2 != 0
 }
 
 test "a contour encloses the places that are denser than its level, and no others" {

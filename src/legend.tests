@@ -1,9 +1,9 @@
 import random
 import ./analysis { analyze }
 import ./faults { Fault }
-import ./picture { Element, Picture }
-import ./plot
-import ./samples { crowded, evenly_spread, faults_of, pole, ring, set }
+import ./picture { Element }
+import ./plot { picture_of }
+import ./samples { crowded, evenly_spread, faults_of, pole, ring, set, twelve_families }
 import ./sets { NamedSet }
 import ./sphere { Pole }
 
@@ -42,7 +42,7 @@ test "scattered faults that don't fit are counted" {
 }
 
 test "a long table of angles refers to the report" {
-  words = words_for(List.filled_by(60, at => pole(at / 5 * 30, 50)), 5.0)
+  words = words_for(twelve_families(), 5.0)
   expect words.contains("|F12|") and words.contains("|The rest are in the text report.|")
 }
 
@@ -52,7 +52,7 @@ expect names_that_fit(["a".repeat(14), "b".repeat(15)]) == 1
 
 test "each angle is in its two families' row and column, and on the page" {
   analysis = analyze(crowded(), 10.0, 5)
-  drawn = Picture.of(plot.draw(analysis, "Test"))
+  drawn = picture_of(analysis)
   tags = drawn.tags().filter(it => not drawn.is_on_net(it.spot))
   texts = drawn.elements.filter(it => it.name == "text")
   cells = texts.filter(it => it.has("font-size", "14") and it.has("text-anchor", "middle"))
@@ -75,8 +75,8 @@ test "the legend gives a family's own spread" {
 }
 
 test "the page grows to hold twelve families, and the angles between eight" {
-  analysis = analyze(faults_of(List.filled_by(60, at => pole(at / 5 * 30, 50))), 5.0, 5)
-  drawn = Picture.of(plot.draw(analysis, "Test"))
+  analysis = analyze(faults_of(twelve_families()), 5.0, 5)
+  drawn = picture_of(analysis)
   texts = drawn.elements.filter(it => it.name == "text")
   expect texts.count(it => it.has("font-size", "14") and it.has("text-anchor", "middle")) == 28
   expect texts.all(it => it.spot().y < drawn.elements[0].number("height"))
@@ -99,7 +99,7 @@ test "with no sets, the legend doesn't mention them" {
 // The lines under "Scattered", in a plot whose faults have these names and make no family.
 fn scattered_lines(names: [Text]) -> List<Element> {
   faults = names.map(name => Fault { name, plane: pole(100, 60).plane() })
-  drawn = Picture.of(plot.draw(analyze(faults, 20.0, names.size + 1), "Test"))
+  drawn = picture_of(analyze(faults, 20.0, names.size + 1))
   heading = drawn.elements.find_where(it => it.text == "Scattered") else panic("there's a list")
   drawn.elements[heading + 1..]
 }

@@ -4,7 +4,7 @@ import ./analysis { analyze }
 import ./faults
 import ./labels { place }
 import ./picture { Element, Picture, Tag, point }
-import ./plot
+import ./plot { picture_of }
 import ./samples { Reading, Survey, crowded, evenly_spread, faults_of, pole, ring }
 
 fn overlay_of(poles: [Pole]) -> Overlay { draw(analyze(faults_of(poles), 20.0, 5)) }
@@ -233,7 +233,7 @@ fn check_labels(analysis: Analysis, drawn: Picture) -> Int {
 }
 
 fn check_overlay(analysis: Analysis, all_have_room: Bool = false) {
-  drawn = Picture.of(plot.draw(analysis, "Test"))
+  drawn = picture_of(analysis)
   placed = tags_as_placed(analysis, drawn)
   check_planes(analysis, placed, drawn)
   check_arcs(analysis, placed, drawn)
@@ -274,7 +274,7 @@ test "no label hides a pole in the rift example" {
   analysis = analyze(faults.parse(faults.decode(rift)), 20.0, 5)
   check_overlay(analysis)
 
-  drawn = Picture.of(plot.draw(analysis, "Test"))
+  drawn = picture_of(analysis)
   dots = drawn.dots()
   expect dots.size == 156
   expect drawn.tags().filter(it => dots.any(dot => it.touches(dot))).is_empty()
@@ -290,7 +290,7 @@ fn survey_of(rows: Str) -> Analysis {
 
 test "an angle can be read where its arc runs along another" {
   (rows, words) = each(("0,60 0,10 180,30", "F1–F3 90°"), ("0,10 0,45 0,80", "F1–F3 70°"))
-  tags = Picture.of(plot.draw(survey_of(rows), "Test")).tags()
+  tags = picture_of(survey_of(rows)).tags()
   [label] = tags.filter(it => it.words == words) else panic("there's one {words}")
   expect tags.filter(it => it != label and it.gap_to(label) < 0.0) == []
 }

@@ -2,8 +2,11 @@ import random
 import ./analysis { analyze }
 import ./faults { Fault }
 import ./picture { Picture }
-import ./samples { Reading, Survey, cluster, crowded, faults_of, noise, pole, set }
+import ./samples { Reading, Survey, cluster, crowded, faults_of, noise, pole, set, twelve_families }
 import ./sphere { Plane, Pole }
+
+// The plot as it's read back, for every test that looks at one.
+pub fn picture_of(analysis: Analysis) -> Picture { Picture.of(draw(analysis, "Test")) }
 
 fn plot_of(poles: [Pole]) -> Text { draw(analyze(faults_of(poles), 20.0, 5), "Test") }
 
@@ -50,7 +53,7 @@ test "any survey can be drawn" (first: Reading, rest: List<Reading>, is_fine: Bo
 }
 
 fn check_dots(analysis: Analysis) {
-  drawn = Picture.of(draw(analysis, "Test"))
+  drawn = picture_of(analysis)
   families = analysis.grouping.families
   colors = List.filled_by(families.size, at => drawn.color_of("F{at + 1}"))
   expect Set.of(colors).size == min(families.size, 8)
@@ -75,7 +78,7 @@ fn check_dots(analysis: Analysis) {
 
 test "a dot is at its fault's pole, in the color that the legend gives its family" {
   check_dots(analyze(crowded(), 10.0, 5))
-  check_dots(analyze(faults_of(List.filled_by(60, at => pole(at / 5 * 30, 50))), 5.0, 5))
+  check_dots(analyze(faults_of(twelve_families()), 5.0, 5))
 }
 
 test "any survey's dots are in their places and colors" (survey: Survey) {

@@ -122,3 +122,7 @@ pub fn crowded() -> List<Fault> {
 
   faults_of(poles + [pole(240, 45)])
 }
+
+// Five poles each, for more families than there are colors or rows of angles. They need a radius of
+// 5°.
+pub fn twelve_families() -> List<Pole> { List.filled_by(60, at => pole(at / 5 * 30, 50)) }

@@ -2,7 +2,7 @@ import random
 import ./analysis { analyze }
 import ./density { Density }
 import ./picture { Picture, number, winding }
-import ./plot
+import ./plot { picture_of }
 import ./samples { cluster, faults_of, noise, pole, ring }
 import ./sphere { Pole }
 
@@ -84,7 +84,7 @@ test "the key gives the true density for the shade at any spot on the net" {
   steep = cluster(edit rng, pole(20, 88), 5.0, 25) + cluster(edit rng, pole(130, 40), 4.0, 15)
   poles = each(steep, ring(edit rng, 40), noise(edit rng, 40), [pole(250, 70)])
   degrees = each(5.0, 20.0, 45.0)
-  drawn = Picture.of(plot.draw(analyze(faults_of(poles), degrees, 5), "Test"))
+  drawn = picture_of(analyze(faults_of(poles), degrees, 5))
   swatches = key_in(drawn)
   bands = bands_in(drawn)
 
