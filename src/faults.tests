@@ -247,7 +247,7 @@ test "a broken note that hides no row is named where it breaks" {
   }
 }
 
-// The ticket's lists, written out apart from the code's.
+// The headings and compass points that README.md gives, written out apart from the code's lists.
 const side_headings: List<Text> = [
   "dip_direction", "dip_dir", "dipdir", "dip_azimuth", "dip_quadrant", "dip_side",
 ]
@@ -364,7 +364,7 @@ test "the limits on a point and on an empty cell are exact" {
   expect only_plane("strike,dip,dip_dir\n10,{each("0.001", "89.999")},") is none
 }
 
-test "any other heading is ignored, and the right-hand rule holds" {
+test "a side under a heading that isn't known is ignored, and the right-hand rule holds" {
   expect parse("strike,dip,{each("side", "dip_dir.", "azimuth")}\n10,60,W")
     == [fault("line 2", 100.0, 60.0)]
 }

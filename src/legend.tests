@@ -154,7 +154,10 @@ test "names share a line only if they fit on the page, and all are listed or cou
   check_scattered(List.filled(60, (glyph, each(1, 2, 4, 8, 9, 14, 15, 16, 23, 40))))
 }
 
-test "and so with any mix of names" (first: (Glyph, RunLength), rest: List<(Glyph, RunLength)>) {
+test "any mix of scattered names fits on the page, and all are listed or counted" (
+  first: (Glyph, RunLength),
+  rest: List<(Glyph, RunLength)>,
+) {
   set_time_limit(120s)
   check_scattered([first] + rest)
 }

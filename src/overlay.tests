@@ -263,7 +263,7 @@ test "any survey's planes and arcs are drawn where they are" (survey: Survey) {
   check_overlay(analyze(survey.faults(), F64(survey.radius), survey.min_size))
 }
 
-test "and so are those of named families" (survey: Survey) {
+test "named families' planes and arcs are drawn where they are" (survey: Survey) {
   set_time_limit(120s)
   check_overlay(analyze(survey.faults(), F64(survey.radius), survey.min_size, survey.sets()))
 }
@@ -304,14 +304,14 @@ test "no label covers another where four families strike near north" (seed: u16)
   check_overlay(analysis, all_have_room: true)
 }
 
-test "nor where there are dots everywhere" {
+test "no label covers another where there are dots everywhere" {
   poles = [pole(90, 10), pole(90, 45), pole(90, 80)].flat_map(it => List.filled(300, it))
   analysis = analyze(faults_of(poles + evenly_spread(2000)), 20.0, 5)
   expect analysis.angles.size == 3
   check_overlay(analysis, all_have_room: true)
 }
 
-test "nor on a net that's full of planes, while there's room" {
+test "no label covers another on a net that's full of planes, while there's room" {
   set_time_limit(120s)
   count = each(40, 120, 200)
   analysis = analyze(faults_of(five_of_each(evenly_spread(count))), 5.0, 5)

@@ -34,7 +34,7 @@ test "a name can't add markup" {
   expect not svg.contains("<script") and not svg.contains("\u{1}")
 }
 
-test "nor can a set's name, with a family or without" {
+test "a set's name can't add markup, with a family or without" {
   sets = [set("</text><script>&\u{1}\u{ffff}", 0, 0, 20)]
   svg = draw(analyze(faults_of([pole(0, 0)]), 20.0, each(1, 2), sets), "Test")
   expect svg.contains("&lt;script&gt;&amp;")

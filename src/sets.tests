@@ -14,7 +14,7 @@ test "a set has a name and a plane, and may have a side and a cone" {
   expect parse([option]) == [expected]
 }
 
-test "decimals are kept" {
+test "a set's strike and dip keep their decimals" {
   expect parse(["a:12.25/62.5"])[0].pole == Plane { dip_direction: 102.25, dip: 62.5 }.pole()
 }
 
@@ -24,7 +24,7 @@ fn check_refused(problem: Problem, options: [Str]) {
   }
 }
 
-test "anything else is refused, with the option and the reason" {
+test "a set that's written wrongly is refused, with the option and the reason" {
   check_refused(:bad_form, ["", "a", "10/60", "10/60:15", "a:", "a:10", "a:b:10/60", "a:10/60:5:5"])
   check_refused(:empty_name, [":10/60", "  :10/60"])
   check_refused(:repeated_name, ["good:10/60", " good :190/20:5"])

@@ -40,7 +40,7 @@ test "faults of one plane show it as their average" (
 }
 
 // A strike ties at each half degree, and a compass point at some quarters.
-test "and so at every tie, where a half goes upward and a side clockwise" {
+test "at every tie, a fault and its average take a half upward and a side clockwise" {
   set_time_limit(120s)
   for strike in 0..=36_000 by 25 {
     for dip in 50..9000 by 100 { check_one_plane(strike, dip, 5) }
