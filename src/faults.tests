@@ -5,6 +5,8 @@ fn fault(name: Str, dip_direction: F64, dip: F64) -> Fault {
   Fault { name, plane: Plane { dip_direction, dip } }
 }
 
+// Rows, and mistakes in them.
+
 test "either kind of direction is read, and a dip direction wins" {
   expect parse("strike,dip\n010,60.5\n") == [fault("line 2", 100.0, 60.5)]
   expect parse("dip,dip_direction\n90,360\n") == [fault("line 2", 360.0, 90.0)]
@@ -38,26 +40,6 @@ test "a table of the wrong shape is refused" {
   expect parse("strike,dip\n10,60\n20\n") fails csv.ParseError { line: 3, .. }
 }
 
-// Changes one byte of a valid table, or cuts the table off there.
-test "a damaged table is read or refused, without a panic" (position: u16, new_byte: u8?) {
-  var input = copy "name,strike,dip\n\"a,b\",10.5,60°\nc,360,90\n".bytes
-  at = Int(position) % input.size
-  if new_byte is some(byte) { input[at] = byte } else { input.truncate(at) }
-  faults = parse(input.utf8_lossy()) catch _ { return }
-  expect 1 <= faults.size <= 3
-}
-
-test "a degree sign that isn't in UTF-8 is refused with its line" {
-  input = concat(["strike,dip\r\n1,2°\r\n\r\n3,4", [0xb0], "\r\n5,6\r\n"])
-  expect decode(input) fails BadSurvey { line: 4, problem: :not_utf8 }
-}
-
-test "every separator and spelling of a column is read" {
-  separator = each(",", ";", "\t", "|")
-  header = [each("dip_direction", "Dip Direction", "DIP-DIRECTION"), "Dip"].join(separator)
-  expect parse("{header}\n100.5{separator}60°\n") == [fault("line 2", 100.5, 60.0)]
-}
-
 test "the first bad row is named, wherever it is" (before: List<Reading?>, after: List<Reading?>) {
   (row, problem) = each(
     ("10;20;60,5", Problem.bad_dip),
@@ -73,6 +55,28 @@ test "the first bad row is named, wherever it is" (before: List<Reading?>, after
 
 fn rows_or_blanks(readings: [Reading?]) -> List<Text> {
   readings.map(reading => if reading is some(it) { "0;{it.dip_direction};{it.dip}" } else { "" })
+}
+
+// Changes one byte of a valid table, or cuts the table off there.
+test "a damaged table is read or refused, without a panic" (position: u16, new_byte: u8?) {
+  var input = copy "name,strike,dip\n\"a,b\",10.5,60°\nc,360,90\n".bytes
+  at = Int(position) % input.size
+  if new_byte is some(byte) { input[at] = byte } else { input.truncate(at) }
+  faults = parse(input.utf8_lossy()) catch _ { return }
+  expect 1 <= faults.size <= 3
+}
+
+test "a degree sign that isn't in UTF-8 is refused with its line" {
+  input = concat(["strike,dip\r\n1,2°\r\n\r\n3,4", [0xb0], "\r\n5,6\r\n"])
+  expect decode(input) fails BadSurvey { line: 4, problem: :not_utf8 }
+}
+
+// The header: its separator and its columns.
+
+test "every separator and spelling of a column is read" {
+  separator = each(",", ";", "\t", "|")
+  header = [each("dip_direction", "Dip Direction", "DIP-DIRECTION"), "Dip"].join(separator)
+  expect parse("{header}\n100.5{separator}60°\n") == [fault("line 2", 100.5, 60.0)]
 }
 
 test "commas in other places don't hide a header's separator" {
@@ -104,6 +108,170 @@ test "the header alone decides the separator" (
   foreign = ["1", "2", "3"].join(separators[other]) + "\n"
   expect parse(table + foreign.repeat(20)) fails csv.ParseError(bad) and bad.line == rows.size + 1
 }
+
+// The headings and compass points that README.md gives, written out apart from the code's lists.
+const side_headings: List<Text> = [
+  "dip_direction", "dip_dir", "dipdir", "dip_azimuth", "dip_quadrant", "dip_side",
+]
+
+type Heading = Int where 0 <= it < 6
+
+test "of several columns for the side, only the earliest in the list is read" (
+  drawn: List<Heading>,
+) {
+  columns = Set.of(drawn).keys()
+  earliest = columns.min() else return
+  header = columns.map(it => side_headings[it]).join(",")
+  other = each("E", "100", "", "junk")
+  row = columns.map(it => if it == earliest { "W" } else { other }).join(",")
+  expect parse("strike,dip,{header}\n10,60,{row}") == [fault("line 2", 280.0, 60.0)]
+
+  row_with_gap = columns.map(it => if it == earliest { "" } else { "W" }).join(",")
+  expect only_plane("strike,dip,{header}\n10,60,{row_with_gap}") is none
+}
+
+test "a side under a heading that isn't known is ignored, and the right-hand rule holds" {
+  expect parse("strike,dip,{each("side", "dip_dir.", "azimuth")}\n10,60,W")
+    == [fault("line 2", 100.0, 60.0)]
+}
+
+table Ignored | heading: Str {
+  notes       | "notes"
+  respelled   | " Notes"
+  site        | "site"
+  near_miss   | "dips"
+  unnamed     | ""
+}
+
+test "columns that aren't read change nothing, whatever they're called" (
+  before: List<Ignored>,
+  after: List<Ignored>,
+  reading: Reading,
+) {
+  header = "name,{each("strike", "dip_dir")},dip"
+  row = "a,{reading.dip_direction},{reading.dip}"
+  headings = before.map(it => Text(it.heading)) + [header] + after.map(it => Text(it.heading))
+  wide_row = "1,".repeat(before.size) + row + ",2".repeat(after.size)
+  expect parse("{headings.join(",")}\n{wide_row}") == parse("{header}\n{row}")
+
+  // Every row still needs a cell for each of them.
+  misfit = each(wide_row + ",3", wide_row.replace("a,", ""))
+  expect parse("{headings.join(",")}\n{wide_row}\n\n{misfit}") fails csv.ParseError {
+    line: 4,
+    kind: :wrong_cell_count,
+  }
+}
+
+test "a name that can be read is refused if it's repeated, even where another outranks it" {
+  names = ["name", "strike", "dip"] + side_headings
+  repeated = names[each(0..9)]
+  again = each(repeated, " " + repeated.upper_ascii().replace("_", "-"))
+  expect parse("\n{names.join(",")},{again}\n{"1,".repeat(9)}1") fails csv.ParseError {
+    line: 2,
+    kind: :duplicate_column,
+  }
+}
+
+// The side that a fault dips to.
+
+const points: List<Text> = [
+  "N", "NNE", "NE", "ENE", "E", "ESE", "SE", "SSE", "S", "SSW", "SW", "WSW", "W", "WNW", "NW",
+  "NNW",
+]
+
+// The model works in tenths of a degree, so that it's exact.
+type Tenths = Int where 0 <= it <= 3600
+type Point = Int where 0 <= it < 16
+type Side = number(Tenths) | point(Point) | empty
+
+fn decimal(tenths: Int) -> Text { "{tenths / 10}.{tenths % 10}" }
+
+fn tenths_between(a: Int, b: Int) -> Int { min((a - b).floor_mod(3600), (b - a).floor_mod(3600)) }
+
+fn Side.cell(self) -> Text {
+  match self {
+    :number(tenths) => decimal(tenths)
+    :point(point) => points[point]
+    :empty => ""
+  }
+}
+
+// The dip direction that a row means, or none if it has to be refused.
+fn Side.meaning(self, strike: Tenths?, dip: Int) -> Int? {
+  match self {
+    :number(tenths) => tenths
+    :empty => if dip == 0 or dip == 90 { ((try strike) + 900) % 3600 } else { none }
+    :point(point) => {
+      end = try strike
+      if [end, end + 1800].any(it => tenths_between(it, 225 * point) < 200) { return none }
+      [(end + 900) % 3600, (end + 2700) % 3600].min_by(it => tenths_between(it, 225 * point))
+    }
+  }
+}
+
+// The plane in a table of one row, or none if that row is refused.
+fn only_plane(text: Str) -> Plane? {
+  faults = parse(text) catch e {
+    expect e is BadSurvey(bad) and bad.line == 2
+    return none
+  }
+
+  expect faults.size == 1
+  faults[0].plane
+}
+
+fn expect_direction(plane: Plane?, tenths: Int?) {
+  expect plane.map(it => it.dip_direction.round_to(9)) == tenths.map(it => F64(it) / 10.0)
+}
+
+test "a row dips to the side that's written or is refused, under any heading" (
+  strike: Tenths?,
+  side: Side,
+  any_dip: WholeDip,
+) {
+  heading = side_headings[each(0..6)]
+  dip = each(any_dip, 0, 90)
+  strike_cell = strike.map(it => decimal(it)) else ""
+  for spelled in [heading, heading.upper_ascii().replace("_", " "), heading.replace("_", "-")] {
+    for cell in [side.cell(), " {side.cell().lower_ascii()} "] {
+      plane = only_plane("strike,dip,{spelled}\n{strike_cell},{dip},{cell}")
+      expect_direction(plane, side.meaning(strike, dip))
+      if plane is some(it) { expect it.dip == F64(dip) }
+      expect_direction(only_plane("{spelled};dip\n{cell};{dip}"), side.meaning(none, dip))
+    }
+  }
+}
+
+test "each point chooses its side of every strike, to the last digit from either end" {
+  point = each(0..16)
+  for strike in 0..=1800 {
+    plane = only_plane("strike,dip,dip_dir\n{decimal(strike)},60,{points[point]}")
+    expect_direction(plane, Side.point(point).meaning(strike, 60))
+    expect only_plane("strike,dip,dip_dir\n{decimal(strike + 1800)},60,{points[point]}") == plane
+  }
+}
+
+test "a side that's neither a number nor a point is refused, even for a vertical fault" {
+  cell = each("west", "N W", "NNNE", "EN", "W°", "°", "280W", "-", "?", "-1", "360.1", "NaN")
+  expect parse(
+    "strike,dip,{side_headings[each(0..6)]}\n10,{each(0, 60, 90)},{cell}"
+  ) fails BadSurvey { line: 2, problem: :bad_dip_direction }
+}
+
+test "a bad strike matters only where the side needs it" {
+  start = "strike,dip,dip_dir\n{each("", "N10E", "-1", "360.1")},90,"
+  expect parse(start + "280") == [fault("line 2", 280.0, 90.0)]
+  expect only_plane(start + each("W", "")) is none
+}
+
+test "the limits on a point and on an empty cell are exact" {
+  expect only_plane("strike,dip,dip_dir\n{each("20", "200", "160", "340")},60,N") is not none
+  strike = each("19.999999999999", "199.999999999999", "160.000000000001", "340.000000000001")
+  expect only_plane("strike,dip,dip_dir\n{strike},60,N") is none
+  expect only_plane("strike,dip,dip_dir\n10,{each("0.001", "89.999")},") is none
+}
+
+// Quotes.
 
 test "ditto marks don't swallow a measurement" {
   text = each(
@@ -244,164 +412,5 @@ test "a broken note that hides no row is named where it breaks" {
   expect parse(table_with_note([1, 4, 1], 2, "\"x", false)) fails csv.ParseError {
     line: 6,
     kind: :text_after_quote,
-  }
-}
-
-// The headings and compass points that README.md gives, written out apart from the code's lists.
-const side_headings: List<Text> = [
-  "dip_direction", "dip_dir", "dipdir", "dip_azimuth", "dip_quadrant", "dip_side",
-]
-
-const points: List<Text> = [
-  "N", "NNE", "NE", "ENE", "E", "ESE", "SE", "SSE", "S", "SSW", "SW", "WSW", "W", "WNW", "NW",
-  "NNW",
-]
-
-// The model works in tenths of a degree, so that it's exact.
-type Tenths = Int where 0 <= it <= 3600
-type Point = Int where 0 <= it < 16
-type Heading = Int where 0 <= it < 6
-type Side = number(Tenths) | point(Point) | empty
-
-fn decimal(tenths: Int) -> Text { "{tenths / 10}.{tenths % 10}" }
-
-fn tenths_between(a: Int, b: Int) -> Int { min((a - b).floor_mod(3600), (b - a).floor_mod(3600)) }
-
-fn Side.cell(self) -> Text {
-  match self {
-    :number(tenths) => decimal(tenths)
-    :point(point) => points[point]
-    :empty => ""
-  }
-}
-
-// The dip direction that a row means, or none if it has to be refused.
-fn Side.meaning(self, strike: Tenths?, dip: Int) -> Int? {
-  match self {
-    :number(tenths) => tenths
-    :empty => if dip == 0 or dip == 90 { ((try strike) + 900) % 3600 } else { none }
-    :point(point) => {
-      end = try strike
-      if [end, end + 1800].any(it => tenths_between(it, 225 * point) < 200) { return none }
-      [(end + 900) % 3600, (end + 2700) % 3600].min_by(it => tenths_between(it, 225 * point))
-    }
-  }
-}
-
-// The plane in a table of one row, or none if that row is refused.
-fn only_plane(text: Str) -> Plane? {
-  faults = parse(text) catch e {
-    expect e is BadSurvey(bad) and bad.line == 2
-    return none
-  }
-
-  expect faults.size == 1
-  faults[0].plane
-}
-
-fn expect_direction(plane: Plane?, tenths: Int?) {
-  expect plane.map(it => it.dip_direction.round_to(9)) == tenths.map(it => F64(it) / 10.0)
-}
-
-test "a row dips to the side that's written or is refused, under any heading" (
-  strike: Tenths?,
-  side: Side,
-  any_dip: WholeDip,
-) {
-  heading = side_headings[each(0..6)]
-  dip = each(any_dip, 0, 90)
-  strike_cell = strike.map(it => decimal(it)) else ""
-  for spelled in [heading, heading.upper_ascii().replace("_", " "), heading.replace("_", "-")] {
-    for cell in [side.cell(), " {side.cell().lower_ascii()} "] {
-      plane = only_plane("strike,dip,{spelled}\n{strike_cell},{dip},{cell}")
-      expect_direction(plane, side.meaning(strike, dip))
-      if plane is some(it) { expect it.dip == F64(dip) }
-      expect_direction(only_plane("{spelled};dip\n{cell};{dip}"), side.meaning(none, dip))
-    }
-  }
-}
-
-test "each point chooses its side of every strike, to the last digit from either end" {
-  point = each(0..16)
-  for strike in 0..=1800 {
-    plane = only_plane("strike,dip,dip_dir\n{decimal(strike)},60,{points[point]}")
-    expect_direction(plane, Side.point(point).meaning(strike, 60))
-    expect only_plane("strike,dip,dip_dir\n{decimal(strike + 1800)},60,{points[point]}") == plane
-  }
-}
-
-test "of several columns for the side, only the earliest in the list is read" (
-  drawn: List<Heading>,
-) {
-  columns = Set.of(drawn).keys()
-  earliest = columns.min() else return
-  header = columns.map(it => side_headings[it]).join(",")
-  other = each("E", "100", "", "junk")
-  row = columns.map(it => if it == earliest { "W" } else { other }).join(",")
-  expect parse("strike,dip,{header}\n10,60,{row}") == [fault("line 2", 280.0, 60.0)]
-
-  row_with_gap = columns.map(it => if it == earliest { "" } else { "W" }).join(",")
-  expect only_plane("strike,dip,{header}\n10,60,{row_with_gap}") is none
-}
-
-test "a side that's neither a number nor a point is refused, even for a vertical fault" {
-  cell = each("west", "N W", "NNNE", "EN", "W°", "°", "280W", "-", "?", "-1", "360.1", "NaN")
-  expect parse(
-    "strike,dip,{side_headings[each(0..6)]}\n10,{each(0, 60, 90)},{cell}"
-  ) fails BadSurvey { line: 2, problem: :bad_dip_direction }
-}
-
-test "a bad strike matters only where the side needs it" {
-  start = "strike,dip,dip_dir\n{each("", "N10E", "-1", "360.1")},90,"
-  expect parse(start + "280") == [fault("line 2", 280.0, 90.0)]
-  expect only_plane(start + each("W", "")) is none
-}
-
-test "the limits on a point and on an empty cell are exact" {
-  expect only_plane("strike,dip,dip_dir\n{each("20", "200", "160", "340")},60,N") is not none
-  strike = each("19.999999999999", "199.999999999999", "160.000000000001", "340.000000000001")
-  expect only_plane("strike,dip,dip_dir\n{strike},60,N") is none
-  expect only_plane("strike,dip,dip_dir\n10,{each("0.001", "89.999")},") is none
-}
-
-test "a side under a heading that isn't known is ignored, and the right-hand rule holds" {
-  expect parse("strike,dip,{each("side", "dip_dir.", "azimuth")}\n10,60,W")
-    == [fault("line 2", 100.0, 60.0)]
-}
-
-table Ignored | heading: Str {
-  notes       | "notes"
-  respelled   | " Notes"
-  site        | "site"
-  near_miss   | "dips"
-  unnamed     | ""
-}
-
-test "columns that aren't read change nothing, whatever they're called" (
-  before: List<Ignored>,
-  after: List<Ignored>,
-  reading: Reading,
-) {
-  header = "name,{each("strike", "dip_dir")},dip"
-  row = "a,{reading.dip_direction},{reading.dip}"
-  headings = before.map(it => Text(it.heading)) + [header] + after.map(it => Text(it.heading))
-  wide_row = "1,".repeat(before.size) + row + ",2".repeat(after.size)
-  expect parse("{headings.join(",")}\n{wide_row}") == parse("{header}\n{row}")
-
-  // Every row still needs a cell for each of them.
-  misfit = each(wide_row + ",3", wide_row.replace("a,", ""))
-  expect parse("{headings.join(",")}\n{wide_row}\n\n{misfit}") fails csv.ParseError {
-    line: 4,
-    kind: :wrong_cell_count,
-  }
-}
-
-test "a name that can be read is refused if it's repeated, even where another outranks it" {
-  names = ["name", "strike", "dip"] + side_headings
-  repeated = names[each(0..9)]
-  again = each(repeated, " " + repeated.upper_ascii().replace("_", "-"))
-  expect parse("\n{names.join(",")},{again}\n{"1,".repeat(9)}1") fails csv.ParseError {
-    line: 2,
-    kind: :duplicate_column,
   }
 }

@@ -1,9 +1,15 @@
+import ./samples { Reading }
+
 // It's 26 pixels wide and 19 high.
 fn small_label(choices: [Vec2<F64>]) -> Label {
   Label { words: "F1", fill: "white", color: "black", choices }
 }
 
 fn with_dots(dots: [Vec2<F64>]) -> Backdrop { Backdrop { dots, dot_radius: 4.0, cone_edges: [] } }
+
+test "there's a spot for a label wherever a pole is" (reading: Reading) {
+  expect not spots_around(on_page(net.place(reading.pole()))).is_empty()
+}
 
 test "labels take the first free spot, then one on a dot, before they cover each other" {
   spots = [vec2(0.0, 0.0), vec2(100.0, 0.0), vec2(200.0, 0.0)]

@@ -27,6 +27,11 @@ test "the legend gives each family, each angle and the scattered faults" {
   expect words.contains("|Scattered|f24, f25|")
 }
 
+test "the legend gives a family's own spread" {
+  words = words_for(List.filled(4, pole(90, 34)) + List.filled(4, pole(90, 46)))
+  expect words.contains("|strike 000°, dip 40° E|F1|8 faults, spread 6°|")
+}
+
 test "a diffuse family is said to be, and is left out of the angles" {
   var rng = random.new(1)
   words =
@@ -35,20 +40,19 @@ test "a diffuse family is said to be, and is left out of the angles" {
   expect words.contains("|Angles between average planes|F2|F3|40°|Density")
 }
 
-test "scattered faults that don't fit are counted" {
-  words = words_for(evenly_spread(200))
-  expect words.contains("|None stands out.|")
-  expect words.contains(", f49|and 150 more, listed in the text report|")
+test "the legend names each set, counts those that are too small, and explains the cones" {
+  poles = List.filled(9, pole(90, 90)) + List.filled(8, pole(90, 40)) + [pole(225, 50)]
+  sets = [set("lone", 225, 50, 5), set("east", 90, 45, 10), set("border", 0, 60, 5)]
+  words = words_for(poles, sets: sets)
+  expect words.starts_with("Families|strike 000°, vertical|F1|9 faults, spread 0°|")
+  expect words.contains("|east|F2|strike 000°, dip 40° E|8 faults, spread 0°|")
+  expect words.contains("|Sets too small for a family|border|0 faults|lone|1 fault|")
+  expect words.contains("|Cone of a named set") and words.contains("|Cone of a set too small")
 }
 
-test "a long table of angles refers to the report" {
-  words = words_for(twelve_families(), 5.0)
-  expect words.contains("|F12|") and words.contains("|The rest are in the text report.|")
+test "with no sets, the legend doesn't mention them" {
+  expect not words_for(List.filled(9, pole(90, 90))).lower_ascii().contains("set")
 }
-
-expect names_that_fit(["a".repeat(80), "b"]) == 1
-expect names_that_fit(["ወ".repeat(14), "b".repeat(14), "c"]) == 2
-expect names_that_fit(["a".repeat(14), "b".repeat(15)]) == 1
 
 test "each angle is in its two families' row and column, and on the page" {
   analysis = analyze(crowded(), 10.0, 5)
@@ -69,9 +73,9 @@ test "each angle is in its two families' row and column, and on the page" {
   expect texts.all(it => it.spot().y < drawn.elements[0].number("height"))
 }
 
-test "the legend gives a family's own spread" {
-  words = words_for(List.filled(4, pole(90, 34)) + List.filled(4, pole(90, 46)))
-  expect words.contains("|strike 000°, dip 40° E|F1|8 faults, spread 6°|")
+test "a long table of angles refers to the report" {
+  words = words_for(twelve_families(), 5.0)
+  expect words.contains("|F12|") and words.contains("|The rest are in the text report.|")
 }
 
 test "the page grows to hold twelve families, and the angles between eight" {
@@ -82,19 +86,15 @@ test "the page grows to hold twelve families, and the angles between eight" {
   expect texts.all(it => it.spot().y < drawn.elements[0].number("height"))
 }
 
-test "the legend names each set, counts those that are too small, and explains the cones" {
-  poles = List.filled(9, pole(90, 90)) + List.filled(8, pole(90, 40)) + [pole(225, 50)]
-  sets = [set("lone", 225, 50, 5), set("east", 90, 45, 10), set("border", 0, 60, 5)]
-  words = words_for(poles, sets: sets)
-  expect words.starts_with("Families|strike 000°, vertical|F1|9 faults, spread 0°|")
-  expect words.contains("|east|F2|strike 000°, dip 40° E|8 faults, spread 0°|")
-  expect words.contains("|Sets too small for a family|border|0 faults|lone|1 fault|")
-  expect words.contains("|Cone of a named set") and words.contains("|Cone of a set too small")
+test "scattered faults that don't fit are counted" {
+  words = words_for(evenly_spread(200))
+  expect words.contains("|None stands out.|")
+  expect words.contains(", f49|and 150 more, listed in the text report|")
 }
 
-test "with no sets, the legend doesn't mention them" {
-  expect not words_for(List.filled(9, pole(90, 90))).lower_ascii().contains("set")
-}
+expect names_that_fit(["a".repeat(80), "b"]) == 1
+expect names_that_fit(["ወ".repeat(14), "b".repeat(14), "c"]) == 2
+expect names_that_fit(["a".repeat(14), "b".repeat(15)]) == 1
 
 // The lines under "Scattered", in a plot whose faults have these names and make no family.
 fn scattered_lines(names: [Text]) -> List<Element> {

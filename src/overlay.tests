@@ -5,7 +5,7 @@ import ./faults
 import ./labels { place }
 import ./picture { Element, Picture, Tag, point }
 import ./plot { picture_of }
-import ./samples { Reading, Survey, crowded, evenly_spread, faults_of, pole, ring }
+import ./samples { Survey, crowded, evenly_spread, faults_of, pole, ring }
 
 fn overlay_of(poles: [Pole]) -> Overlay { draw(analyze(faults_of(poles), 20.0, 5)) }
 
@@ -37,10 +37,6 @@ test "every plane is drawn, but only four are joined" {
     overlay_of(five_of_each([pole(0, 0), pole(0, 60), pole(72, 60), pole(144, 60), pole(216, 60)]))
   expect overlay.lines.text().count("class='plane'") == 5
   expect overlay.lines.text().count("dasharray") == 6
-}
-
-test "there's a spot for a label wherever a pole is" (reading: Reading) {
-  expect not spots_around(on_page(net.place(reading.pole()))).is_empty()
 }
 
 test "a vertical family's average pole is on the rim that has most of its dots" {
