@@ -4,9 +4,9 @@
 None.
 
 ## Rules that must always hold
-1. No row is skipped or guessed at. Every line under my header that has as many cells as the header
-   starts a fault of its own, and so does every row, or else the run stops and names a line. Inside
-   quotes, a line that's short of cells is part of a note, and isn't a row.
+1. A row that can't be read stops the run and is named, and is never skipped or guessed at. Even
+   inside quotes, every line under my header that has as many cells as the header starts a fault of
+   its own, or stops the run. A line inside quotes that's short of cells isn't a row.
 2. A fault never dips away from the side that I wrote in the column that's read. If that side can't
    be told, the run stops and names the row.
 3. Every fault that I measured is in exactly one family, or is listed as scattered.
@@ -76,7 +76,6 @@ These are the ones that neither SPEC.md nor README.md gives.
 - The families' colors repeat after eight.
 - The net has arcs between the four largest families with average planes. The legend has the angles
   between eight, and says when the report has more.
-- A title or a name that's too long for the page is cut off at its edge.
 - A label that moves goes along its own arc or plane if it can. Clear space is inside the rim, and
   2 pixels from every dot, diamond and other label. A family's label also keeps off the other
   planes, unless that would leave it on a label.

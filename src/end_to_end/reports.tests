@@ -2,6 +2,25 @@
 import server/scenarios { CommandResult, run_command }
 import /src/main { check_report, with_tool }
 
+const rift: [u8] = embed "../../examples/rift.csv"
+
+test "the rift's report has the lines that the README shows" with scenarios {
+  start = """
+    156 faults: 4 families, 11 scattered
+
+    F1: 64 faults, spread 10°, average strike 015°, dip 85° ESE
+      R002: strike 025°, dip 86° ESE
+      R005: strike 006°, dip 80° E
+
+    """
+  with_tool(() => {
+    report = run_command("--format text", input: rift).stdout
+    expect report.starts_with(start)
+    expect report.contains("\nScattered\n  R003: strike 114°, dip 22° SSW\n")
+    expect report.contains("\nAngles between average planes\n  F1 and F2: 46°\n")
+  })
+}
+
 test "a family has five faults unless that's changed" with scenarios {
   with_tool(() => {
     expect run_command("in.csv --format text").stdout
