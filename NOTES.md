@@ -12,9 +12,9 @@ None.
 3. Every fault that I measured is in exactly one family, or is listed as scattered.
 4. A direction and its opposite are the same pole. Steep faults on opposite rims can share a
    family, and their average is steep, not flat.
-5. How I wrote the same faults down changes no family's number, members, plane or spread. That goes
-   for the order of my rows or `--set` options, and for the side from which I wrote a vertical
-   plane. With a compass point, the end of the strike that I wrote changes nothing at all.
+5. Neither the order of my rows or `--set` options, nor the side from which I wrote a vertical
+   plane, changes any family's number, members, plane or spread. With a compass point, the end of
+   the strike that I wrote changes nothing at all.
 6. Density is measured on the sphere, so a cluster is as dense at the rim as at the center.
 7. A family that's too diffuse to have a direction gets no average plane, and no angle to another.
 8. Faults that are all one plane, written to two decimals at most, show that same plane as their

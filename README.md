@@ -44,14 +44,15 @@ and a family is a cluster. A steep family such as F1 can have dots on opposite r
 to see its fault's name.
 
 The shading shows how densely the poles cluster. Each family's average plane is a colored curve, and
-that plane's pole is a diamond. A dashed arc between two diamonds has the angle between their planes.
+that plane's pole is a diamond. A dashed arc between two diamonds has the angle between their
+planes.
 
 ## Running it on your own survey
 
     tmp/main [FILE] [OPTIONS]
 
-A survey is a CSV table, from a file or standard input. It has a `dip`, a `strike` or a dip direction
-or both, and optionally a `name`.
+A survey is a CSV table, from a file or standard input. It has a `dip`, a `strike` or a dip
+direction or both, and optionally a `name`.
 
     name,strike,dip,dip_dir
     R001,012,85,E
@@ -75,7 +76,8 @@ read, and 3 if the output can't be written or would replace a survey.
 The dip direction's column may be named `dip_direction`, `dip_dir`, `dipdir`, `dip_azimuth`,
 `dip_quadrant` or `dip_side`. If there are several, only the earliest in that list is read.
 **Any other column is ignored, and with no dip direction's column the right-hand rule holds:** a
-fault dips to the right of its strike. So if your sides are under another heading, rename it.
+fault dips to your right as you face along its strike. So if your dip directions are under another
+heading, rename it.
 
 | A dip direction's cell | What it means |
 |-|-|
@@ -179,7 +181,7 @@ and its families have 66, 38, 28 and 17 faults:
 - The legend lists scattered faults on eight lines at most, and counts the rest.
 - A title or a name that's too long for the page is cut off at its edge. A line of names can be cut
   off too if it has very wide characters, such as emoji or some Amharic letters.
-- A plot of a million faults takes 10 to 25 s on four cores, or about 40 s with 200 families.
+- A plot of a million faults takes 10 to 50 s on four cores, or 30 to 70 s with 200 families.
 
 ## How it works
 
@@ -274,5 +276,5 @@ range. A strike isn't used, or checked, in a row whose dip direction is a number
 
 Run `stet prove --thorough` to check the proofs, and `stet test --thorough --scripts` to run the
 tests. Each module's tests are beside it in src/. Tests of the whole command are in src/main.tests
-and src/end_to_end/, and the scripts in test/ try the built program. NOTES.md has the rules that must
-always hold, and the finer ones that this page leaves out.
+and src/end_to_end/, and the scripts in test/ try the built program. NOTES.md has the rules that
+must always hold, and the finer ones that this page leaves out.
